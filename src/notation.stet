@@ -1,0 +1,176 @@
+// Reads the shorthand, one line at a time. Each line has the form
+//
+//     KEYWORD NAMES [: TEXT]
+//
+// Nothing here looks a name up, so a line may mention a name that's declared further down.
+import unicode
+import ./problems { BadNotes, Problem }
+
+// One mention of an outlet or a section. Two mentions mean the same thing if their keys are equal.
+pub data Name { text: Text, key: Text, line: Int }
+
+pub type Kind = outlet | section
+
+pub data Declaration { name: Name, kind: Kind, description: Text }
+
+// Smoke passes from `from` into `to`.
+pub data JoinNote { from: Name, to: Name }
+
+pub data DefectNote { section: Name, description: Text }
+
+pub data Notes {
+  declarations: List<Declaration> = [],
+  joins: List<JoinNote> = [],
+  traversals: List<Name> = [],
+  defects: List<DefectNote> = [],
+}
+
+table Keyword | letter: Str {
+  outlet      | "o"
+  section     | "s"
+  join        | "j"
+  cam         | "c"
+  defect      | "d"
+}
+
+type BadLine { message: Text }
+
+const arrows = ascii_set("<>")
+const byte_order_mark = "\u{feff}"
+
+// Fails with a problem for each line that can't be read.
+pub fn parse(input: [u8]) -> Notes {
+  var notes = Notes {}, problems = List<Problem>()
+  for index, bytes in (input.strip_prefix(byte_order_mark) else input).split('\n').list() {
+    line = index + 1
+    notes.add_line(bytes.strip_suffix("\r") else bytes, line) catch BadLine { message } {
+      problems.push(Problem { line, message })
+    }
+  }
+
+  if not problems.is_empty() { fail BadNotes(problems) }
+  notes
+}
+
+fn Notes.add_line(edit self, bytes: [u8], line: Int) {
+  (head, text) = split_line(printable_text(bytes))
+  first_word = unicode.words(head).first() else {
+    if text.is_empty() { return }
+    fail BadLine { message: "this line needs a keyword and a name before its colon" }
+  }
+
+  keyword = parse_keyword(first_word)
+  rest = head[first_word.size..]
+  if keyword is :join | :cam and not text.is_empty() {
+    fail BadLine {
+      message: "a {keyword.name} line takes no text after a colon; start a comment with #",
+    }
+  }
+
+  match keyword {
+    :outlet => @declare(:outlet, parse_some_names(rest, line, keyword), text)
+    :section => @declare(:section, parse_some_names(rest, line, keyword), text)
+    :join => @joins.append(parse_joins(rest, line))
+    :cam => @traversals.append(parse_some_names(rest, line, keyword))
+    :defect => {
+      if text.is_empty() {
+        fail BadLine {
+          message: "\"{head}\" needs a colon and then the defect, as in \"d stack: crack at 2 m\"",
+        }
+      }
+
+      for section in parse_some_names(rest, line, keyword) {
+        @defects.push(DefectNote { section, description: text })
+      }
+    }
+  }
+}
+
+fn Notes.declare(edit self, kind: Kind, names: [Name], description: Str) {
+  for name in names { @declarations.push(Declaration { name, kind, description }) }
+}
+
+// Control characters could redraw the diagram on a terminal, or hide a note inside a comment, so
+// they're refused everywhere. A tab is just a space.
+fn printable_text(bytes: [u8]) -> Text {
+  decoded = bytes.utf8() else fail BadLine { message: "this line isn't UTF-8 text" }
+  text = decoded.replace("\t", " ")
+  for char in text.chars {
+    if char.is_unsafe_to_print() {
+      code = Int(char).hex(4).upper_ascii()
+      fail BadLine { message: "this line has a control character, U+{code}" }
+    }
+  }
+
+  text
+}
+
+// Returns what's before and after the colon. A # starts a comment only before the colon, so that
+// "d stack: brick #3 is loose" keeps all of its text.
+fn split_line(line: Str) -> (Text, Text) {
+  (before_colon, after_colon) = line.cut(':')
+  (head, comment) = before_colon.cut('#')
+  text = if comment is none { after_colon else "" } else { "" }
+  (unicode.trim(head), unicode.trim(text))
+}
+
+fn parse_keyword(word: Str) -> Keyword {
+  lower = word.lower_ascii()
+  Keyword.all.first_where(keyword => lower == keyword.name or lower == keyword.letter)
+    else fail BadLine {
+      message: "\"{word}\" isn't a keyword; start the line with o, s, j, c or d "
+        + "(outlet, section, join, cam or defect)",
+    }
+}
+
+fn parse_some_names(text: Str, line: Int, keyword: Keyword) -> List<Name> {
+  if text.find_in(arrows) is not none {
+    fail BadLine { message: "only a join line can have arrows, as in \"j hearth > stack\"" }
+  }
+
+  names = parse_names(text, line)
+  if names.is_empty() {
+    fail BadLine { message: "\"{keyword.name}\" needs a name after it" }
+  }
+
+  names
+}
+
+fn parse_names(text: Str, line: Int) -> List<Name> {
+  unicode.words(text.replace(",", " ")).map(word => {
+    if not (word.chars.first() is some(char) and (unicode.is_letter(char) or char.is_digit())) {
+      fail BadLine { message: "\"{word}\" isn't a name; a name starts with a letter or a digit" }
+    }
+
+    Name { text: word, key: unicode.name_key(word), line }
+  })
+}
+
+// Reads a chain such as "kitchen parlour > stack > north", whose arrows follow the smoke.
+fn parse_joins(text: Str, line: Int) -> List<JoinNote> {
+  directions = text.bytes.filter(byte => arrows.has(byte))
+  groups = text.split_in(arrows).map(group => parse_names(group, line))
+  if directions.is_empty() or groups.any(group => group.is_empty()) {
+    fail BadLine {
+      message: "\"{unicode.trim(text)}\" isn't a join; put > or < between names, "
+        + "as in \"j hearth > stack\"",
+    }
+  }
+
+  var joins = List<JoinNote>()
+  for at, direction in directions {
+    (sources, targets) = if direction == '>' { (at, at + 1) } else { (at + 1, at) }
+    if groups[sources].size > 1 and groups[targets].size > 1 {
+      fail BadLine {
+        message: "\"{unicode.trim(text)}\" has several names on both sides of an arrow; "
+          + "declare the place where they meet as a section",
+      }
+    }
+
+    for from in groups[sources] {
+      for to in groups[targets] { joins.push(JoinNote { from, to }) }
+    }
+  }
+
+  joins
+}

@@ -1,0 +1,93 @@
+import tasks
+
+fn joins_in(input: Str) -> Text {
+  parse(input).joins.map(join => "{join.from.text}>{join.to.text}").join(" ")
+}
+
+fn errors_in(input: [u8]) -> List<Text> {
+  _ = parse(input) catch e { return e.problems.map(it => "{it.line}: {it.message}") }
+  []
+}
+
+test "each kind of line is read, by its word or its letter, in either case" {
+  short = parse("o north: clay pot\ns stack\nj stack > north\nc stack\nd stack: crack")
+  stack = Name { text: "stack", key: "stack", line: 2 }
+  north = Name { text: "north", key: "north", line: 1 }
+  expect short == Notes {
+    declarations: [
+      Declaration { name: north, kind: :outlet, description: "clay pot" },
+      Declaration { name: stack, kind: :section, description: "" },
+    ],
+    joins: [JoinNote { from: Name { ..stack, line: 3 }, to: Name { ..north, line: 3 } }],
+    traversals: [Name { ..stack, line: 4 }],
+    defects: [DefectNote { section: Name { ..stack, line: 5 }, description: "crack" }],
+  }
+
+  long = "outlet north:clay pot\nSection stack\njoin stack>north\nCAM stack\ndefect stack: crack"
+  expect parse(long) == short
+}
+
+test "a line can name several sections, with or without commas" {
+  notes = parse("s a, b c: brick\nd a,b: soot")
+  expect notes.declarations.map(it => "{it.name.text} {it.description}")
+    == ["a brick", "b brick", "c brick"]
+  expect notes.defects.map(it => "{it.section.text} {it.description}") == ["a soot", "b soot"]
+}
+
+test "joins chain, branch and point either way" {
+  expect joins_in("j a > b > c") == "a>b b>c"
+  expect joins_in("j c < b < a") == "b>c a>b"
+  expect joins_in("j a b > c > d e") == "a>c b>c c>d c>e"
+  expect joins_in("j a>c<b") == "a>c b>c"
+}
+
+test "a name's key ignores case and how an accent was typed" {
+  [first, second] = parse("c CAF\u{c9} cafe\u{301}").traversals else panic("two names")
+  expect first.key == second.key and first.text == "CAF\u{c9}"
+}
+
+test "a comment starts before the colon, and never cuts a defect short" {
+  expect parse("# d a: crack\n\n  \n") == Notes {}
+  expect parse("c a # not b: too tight").traversals.map(name => name.text) == ["a"]
+  expect parse("d a: brick #3: gap > 5 mm").defects[0].description == "brick #3: gap > 5 mm"
+}
+
+test "a file from another editor reads the same" {
+  expect parse("\u{feff}s\ta:\tred\tbrick \r\n\u{a0}c a\r\n") == parse("s a: red brick\nc a")
+}
+
+test "each line that can't be read gets its own error" {
+  lines = ["x a", "s", "s -a", "c a > b", "c a: all of it", "s ok", ": crack", "d a crack"]
+  expect errors_in(lines.join("\n")) == [
+    `1: "x" isn't a keyword; start the line with o, s, j, c or d `
+      + "(outlet, section, join, cam or defect)",
+    `2: "section" needs a name after it`,
+    `3: "-a" isn't a name; a name starts with a letter or a digit`,
+    `4: only a join line can have arrows, as in "j hearth > stack"`,
+    "5: a cam line takes no text after a colon; start a comment with #",
+    "7: this line needs a keyword and a name before its colon",
+    `8: "d a crack" needs a colon and then the defect, as in "d stack: crack at 2 m"`,
+  ]
+}
+
+test "a join needs names on both sides of each arrow, and just one on one side" {
+  chain = each("a", "a b", "a >", "> a", "a >> b", "")
+  expect errors_in("j {chain}")
+    == ["1: \"{chain}\" isn't a join; put > or < between names, as in \"j hearth > stack\""]
+  expect errors_in("j a b > c d") == [
+    `1: "a b > c d" has several names on both sides of an arrow; `
+      + "declare the place where they meet as a section",
+  ]
+}
+
+test "bytes that aren't printable text are refused, even in a comment" {
+  expect errors_in([0xff]) == ["1: this line isn't UTF-8 text"]
+  expect errors_in("s a: \u{1b}[2J") == ["1: this line has a control character, U+001B"]
+  expect errors_in("# old Mac\rd a: crack") == ["1: this line has a control character, U+000D"]
+}
+
+test "damaged notes are read or refused, and never hang" (changes: [(u8, u8)]) {
+  var input = copy "o é: pot # 1\ns a, b\nj a b > é < c # x\nc a\nd a: crack\n".bytes
+  for (position, byte) in changes { input[Int(position) % input.size] = byte }
+  _ = tasks.isolated(limits: tasks.Limits { cpu: :total(1s) }, () => errors_in(input).size)
+}
