@@ -1,0 +1,186 @@
+// Looks up the names in the notes. The result says what the inspector meant, but not yet whether
+// that's a survey that can be accepted.
+import ./notation { Declaration, DefectNote, JoinNote, Kind, Name, Notes }
+import ./problems { BadNotes, Problem }
+
+// An outlet or a section. Joins and defects refer to a part by its position in the plan.
+pub data Part { name: Name, kind: Kind, description: Text, is_traversed: Bool }
+
+// Smoke passes from `from` into `to`.
+pub data Join { from: Size, to: Size, line: Int }
+
+pub data Defect { section: Size, description: Text, line: Int }
+
+pub data Plan { parts: List<Part>, joins: List<Join>, defects: List<Defect> }
+
+// Fails with a problem for each name that's declared twice, never declared, or of the wrong kind.
+pub fn resolve(notes: Notes) -> Plan {
+  // The parts are the ones that were declared, and a part counts as traversed exactly when some
+  // cam line names it, wherever that line is.
+  claim if succeeds {
+    result.parts.size == notes.declarations.size and every at, part in result.parts {
+      part.name == notes.declarations[at].name
+        and part.kind == notes.declarations[at].kind
+        and part.is_traversed == notes.traversals.any(name => name.key == part.name.key)
+    }
+  }
+
+  // No defect is lost, made up, or moved to a section with another name.
+  claim if succeeds {
+    result.defects.size == notes.defects.size and every at, defect in result.defects {
+      defect.description == notes.defects[at].description
+        and is_named(result.parts, defect.section, notes.defects[at].section)
+    }
+  }
+
+  // No join is lost, made up or turned around, and a name stands for just one part.
+  claim if succeeds {
+    every note in notes.joins { result.joins.any(join => is_noted(result.parts, join, note)) }
+  }
+
+  claim if succeeds {
+    every join in result.joins { notes.joins.any(note => is_noted(result.parts, join, note)) }
+  }
+
+  claim if succeeds {
+    every at, part in result.parts {
+      every earlier in 0..at { result.parts[earlier].name.key != part.name.key }
+    }
+  }
+
+  positions = first_declarations(notes.declarations)
+  problems = redeclarations(notes.declarations, positions) + misused_names(notes, positions)
+  if not problems.is_empty() { fail BadNotes(problems) }
+
+  traversed = Set.of(notes.traversals.map(name => name.key))
+  Plan {
+    parts: notes.declarations.map(it => Part {
+      name: it.name,
+      kind: it.kind,
+      description: it.description,
+      is_traversed: traversed.has(it.name.key),
+    }),
+    joins: distinct_joins(notes.joins, positions),
+    defects: notes.defects.map(it => Defect {
+      section: position_of(it.section, positions),
+      description: it.description,
+      line: it.section.line,
+    }),
+  }
+}
+
+spec fn is_named(parts: [Part], position: Int, name: Name) -> Bool {
+  0 <= position < parts.size and parts[position].name.key == name.key
+}
+
+spec fn is_noted(parts: [Part], join: Join, note: JoinNote) -> Bool {
+  is_named(parts, join.from, note.from) and is_named(parts, join.to, note.to)
+}
+
+// Returns the position of each key's first declaration.
+fn first_declarations(declarations: [Declaration]) -> Map<Text, Size> {
+  claim every key, at in result { at < declarations.size and declarations[at].name.key == key }
+
+  var positions = Map<Text, Size>()
+  for at, declaration in declarations {
+    if not positions.has(declaration.name.key) { positions[declaration.name.key] = at }
+  }
+
+  positions
+}
+
+fn position_of(name: Name, positions: Map<Text, Size>) -> Size {
+  positions.get(name.key) else panic("notes with an undeclared name were already refused")
+}
+
+// Two routes that are typed out in full repeat the joins that they share. That isn't a loop, so
+// only the first mention is kept.
+fn distinct_joins(notes: [JoinNote], positions: Map<Text, Size>) -> List<Join> {
+  claim every note in notes {
+    any join in result { is_lookup(join, note, positions) }
+  }
+
+  claim every join in result {
+    any note in notes { is_lookup(join, note, positions) }
+  }
+
+  var joins = List<Join>(), seen = Set<(Size, Size)>()
+  for at, note in notes {
+    invariant every done in notes[..at] {
+      any join in joins { is_lookup(join, done, positions) }
+    }
+
+    invariant every join in joins {
+      any done in notes { is_lookup(join, done, positions) }
+    }
+
+    invariant every ends in seen {
+      any join in joins { join.from == ends.0 and join.to == ends.1 }
+    }
+
+    from = position_of(note.from, positions)
+    to = position_of(note.to, positions)
+    if seen.add((from, to)) { joins.push(Join { from, to, line: note.from.line }) }
+  }
+
+  joins
+}
+
+spec fn is_lookup(join: Join, note: JoinNote, positions: Map<Text, Size>) -> Bool {
+  positions.get(note.from.key) == join.from and positions.get(note.to.key) == join.to
+}
+
+fn redeclarations(declarations: [Declaration], positions: Map<Text, Size>) -> List<Problem> {
+  claim if result.is_empty() {
+    every at, declaration in declarations { positions.get(declaration.name.key) == at }
+  }
+
+  var problems = List<Problem>()
+  for at, declaration in declarations {
+    name = declaration.name
+    first = position_of(name, positions)
+    if first != at {
+      message = "{name.text} is already declared on line {declarations[first].name.line}"
+      problems.push(Problem { line: name.line, message })
+    }
+  }
+
+  problems
+}
+
+fn misused_names(notes: Notes, positions: Map<Text, Size>) -> List<Problem> {
+  // A set, since a name in the middle of a chain is part of two joins.
+  var problems = Set<Problem>()
+  for (name, role) in mentions(notes) {
+    kind = positions.get(name.key).map(at => notes.declarations[at].kind)
+    if misuse(kind, role) is some(reason) {
+      problems.add(Problem { line: name.line, message: "{name.text} {reason}" })
+    }
+  }
+
+  problems.keys()
+}
+
+type Role = join_source | join_target | traversed | defective
+
+fn mentions(notes: Notes) -> List<(Name, Role)> {
+  var found = List<(Name, Role)>()
+  for join in notes.joins {
+    found.push((join.from, :join_source))
+    found.push((join.to, :join_target))
+  }
+
+  for name in notes.traversals { found.push((name, :traversed)) }
+  for defect in notes.defects { found.push((defect.section, :defective)) }
+  found
+}
+
+// Why a name of this kind can't be used in this way. The kind is none if it was never declared.
+table misuse(kind: Kind?, role: Role) -> Str? {
+  none           | _            => "isn't declared as a section or an outlet"
+  some(:section) | _            => none
+  some(:outlet)  | :join_target => none
+  some(:outlet)  | :join_source => "is an outlet, so arrows can only point toward it"
+  some(:outlet)  | :traversed   => "is an outlet, and a cam line can only name sections"
+  some(:outlet)  | :defective   => "is an outlet, and a defect can only be in a section"
+}
