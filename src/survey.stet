@@ -1,0 +1,34 @@
+// Decides whether notes are accepted. Only this module can make a Survey.
+import ./notation
+import ./plan { Plan }
+import ./problems { BadNotes, Problem }
+
+pub type Survey { pub readonly plan: Plan }
+  // Every defect is in a section that the camera went through.
+  claim every defect in @plan.defects {
+    @plan.parts.get(defect.section) is some(part) and part.kind == :section and part.is_traversed
+  }
+
+// Mistakes in the notation are reported before mistakes in names, and those before the rest, since
+// one mistyped line would otherwise cause a string of misleading errors.
+pub fn Survey.from_notes(input: [u8]) -> Survey { accept(plan.resolve(notation.parse(input))) }
+
+fn accept(take draft: Plan) -> Survey {
+  claim if succeeds { result.plan == old draft }
+
+  problems = unseen_defects(draft)
+  if not problems.is_empty() { fail BadNotes(problems) }
+  Survey { plan: draft }
+}
+
+fn unseen_defects(draft: Plan) -> List<Problem> {
+  draft.defects.filter(defect => not can_have_defects(draft.parts[defect.section])).map(defect => {
+    name = draft.parts[defect.section].name.text
+    Problem {
+      line: defect.line,
+      message: "{name} has a defect, but no cam line says that the camera went through it",
+    }
+  })
+}
+
+fn can_have_defects(part: plan.Part) -> Bool { part.kind == :section and part.is_traversed }

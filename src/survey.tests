@@ -1,0 +1,21 @@
+fn errors_in(input: Str) -> List<Text> {
+  _ = Survey.from_notes(input) catch e { return e.problems.map(it => "{it.line}: {it.message}") }
+  []
+}
+
+const flue = "o pot\ns a b\nj a > b > pot\n"
+
+test "a defect is accepted whether the cam line comes before it or after it" {
+  expect errors_in(flue + each("c a\nd a: crack", "d a: crack\nc a")).is_empty()
+}
+
+test "a defect is refused where the camera didn't go, even next to where it did" {
+  expect errors_in(flue + "c b\nd a b: soot\n# c a\nd a: crack") == [5, 7].map(
+    line => "{line}: a has a defect, but no cam line says that the camera went through it"
+  )
+}
+
+test "a mistyped line is reported without the errors that it would cause" {
+  expect errors_in(flue + "c a >\nd a: crack").size == 1
+  expect errors_in(flue + "c aa\nd a: crack") == ["4: aa isn't declared as a section or an outlet"]
+}
