@@ -13,6 +13,37 @@ pub data Defect { section: Size, description: Text, line: Int }
 
 pub data Plan { parts: List<Part>, joins: List<Join>, defects: List<Defect> }
 
+pub fn Plan.names(self, parts: [Size]) -> List<Text> { parts.map(part => @parts[part].name.text) }
+
+pub fn Plan.outlets(self) -> List<Size> {
+  claim every part in result { part < @parts.size and @parts[part].kind == :outlet }
+  claim every at, part in @parts {
+    if part.kind == :outlet { result.has(at) }
+  }
+
+  var outlets = List<Size>()
+  for at, part in @parts {
+    if part.kind == :outlet { outlets.push(at) }
+  }
+
+  outlets
+}
+
+// For each part, the parts whose smoke passes straight into it, in the order of their joins.
+pub fn Plan.feeders(self) -> List<List<Size>> {
+  claim result.size == @parts.size
+  claim every join in @joins { join.to < result.size and result[join.to].has(join.from) }
+  claim every to, sources in result {
+    every from in sources {
+      any join in @joins { join.from == from and join.to == to }
+    }
+  }
+
+  var feeders = List.filled(@parts.size, List<Size>())
+  for join in @joins { feeders[join.to].push(join.from) }
+  feeders
+}
+
 // Fails with a problem for each name that's declared twice, never declared, or of the wrong kind.
 pub fn resolve(notes: Notes) -> Plan {
   // The parts are the ones that were declared, and a part counts as traversed exactly when some

@@ -2,12 +2,15 @@
 import ./notation
 import ./plan { Plan }
 import ./problems { BadNotes, Problem }
+import ./routes
 
 pub type Survey { pub readonly plan: Plan }
   // Every defect is in a section that the camera went through.
   claim every defect in @plan.defects {
     @plan.parts.get(defect.section) is some(part) and part.kind == :section and part.is_traversed
   }
+  // Every section leads to an outlet.
+  claim every part in 0..@plan.parts.size { routes.leads_to_outlet(@plan, part) }
 
 // Mistakes in the notation are reported before mistakes in names, and those before the rest, since
 // one mistyped line would otherwise cause a string of misleading errors.
@@ -16,7 +19,12 @@ pub fn Survey.from_notes(input: [u8]) -> Survey { accept(plan.resolve(notation.p
 fn accept(take draft: Plan) -> Survey {
   claim if succeeds { result.plan == old draft }
 
-  problems = unseen_defects(draft)
+  // Empty notes break no rule, but an empty diagram could pass for a survey that found nothing.
+  if draft.parts.is_empty() {
+    fail BadNotes([Problem { line: 1, message: "the notes declare no outlet and no section" }])
+  }
+
+  problems = routes.stranded_sections(draft) + unseen_defects(draft)
   if not problems.is_empty() { fail BadNotes(problems) }
   Survey { plan: draft }
 }

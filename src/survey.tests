@@ -19,3 +19,26 @@ test "a mistyped line is reported without the errors that it would cause" {
   expect errors_in(flue + "c a >\nd a: crack").size == 1
   expect errors_in(flue + "c aa\nd a: crack") == ["4: aa isn't declared as a section or an outlet"]
 }
+
+test "a section that's joined to nothing is reported at its declaration" {
+  expect errors_in(flue + "s c") == ["4: c leads to no outlet: no join leads on from c"]
+}
+
+test "a run that's cut off gets one error, at the section where it stops" {
+  expect errors_in(flue + "s c d\ns e\ns f\nj c d > e") == [
+    "5: c, d, e lead to no outlet: no join leads on from e",
+    "6: f leads to no outlet: no join leads on from f",
+  ]
+}
+
+test "a section whose arrow points the wrong way leads nowhere" {
+  expect errors_in(flue + "s c\nj a > c") == ["4: c leads to no outlet: no join leads on from c"]
+}
+
+test "a section may lead to two outlets, and an outlet may have no sections" {
+  expect errors_in(flue + each("o vent\nj a > vent", "o vent")).is_empty()
+}
+
+test "notes with nothing in them are refused" {
+  expect errors_in(each("", "# to do\n")) == ["1: the notes declare no outlet and no section"]
+}
