@@ -141,10 +141,6 @@ fn distinct_joins(notes: [JoinNote], positions: Map<Text, Size>) -> List<Join> {
       any join in joins { is_lookup(join, done, positions) }
     }
 
-    invariant every join in joins {
-      any done in notes { is_lookup(join, done, positions) }
-    }
-
     invariant every ends in seen {
       any join in joins { join.from == ends.0 and join.to == ends.1 }
     }

@@ -65,15 +65,12 @@ fn find_vented(draft: Plan) -> List<Bool> {
   feeders = draft.feeders()
   var is_vented = draft.parts.map(part => part.kind == :outlet)
   var pending = draft.outlets()
-  prove every part in pending { leads_to_outlet(draft, part) } by { outlet_leads_out(draft, part) }
   while pending.pop() is some(part) {
-    invariant is_vented.size == draft.parts.size
     invariant every at in pending { at < is_vented.size and is_vented[at] }
     invariant are_outlets_marked(draft, is_vented) and are_marks_true(draft, is_vented)
     invariant every join in draft.joins { is_followed(join, is_vented) or pending.has(join.to) }
 
     for done, feeder in feeders[part] {
-      invariant is_vented.size == draft.parts.size and is_vented[part]
       invariant every at in pending { at < is_vented.size and is_vented[at] }
       invariant are_outlets_marked(draft, is_vented) and are_marks_true(draft, is_vented)
       invariant every from in feeders[part][..done] { from < is_vented.size and is_vented[from] }

@@ -17,13 +17,6 @@ spec fn is_followed(join: Join, marks: [Bool]) -> Bool {
   if marks.get(join.to) == true { marks.get(join.from) == true } else { true }
 }
 
-proof fn outlet_leads_out(draft: Plan, part: Int) {
-  require draft.parts.get(part) is some(found) and found.kind == :outlet
-  claim leads_to_outlet(draft, part)
-
-  found_route(draft, part, Steps { count: 0 })
-}
-
 proof fn found_route(draft: Plan, part: Int, steps: Steps) {
   require leads_out_within(draft, part, steps.count)
   claim leads_to_outlet(draft, part)
