@@ -1,4 +1,5 @@
 // Decides whether notes are accepted. Only this module can make a Survey.
+import ./loops
 import ./notation
 import ./plan { Plan }
 import ./problems { BadNotes, Problem }
@@ -11,6 +12,8 @@ pub type Survey { pub readonly plan: Plan }
   }
   // Every section leads to an outlet.
   claim every part in 0..@plan.parts.size { routes.leads_to_outlet(@plan, part) }
+  // No joins form a loop.
+  claim loops.has_no_loop(@plan.joins)
 
 // Mistakes in the notation are reported before mistakes in names, and those before the rest, since
 // one mistyped line would otherwise cause a string of misleading errors.
@@ -24,7 +27,7 @@ fn accept(take draft: Plan) -> Survey {
     fail BadNotes([Problem { line: 1, message: "the notes declare no outlet and no section" }])
   }
 
-  problems = routes.stranded_sections(draft) + unseen_defects(draft)
+  problems = loops.closed_loops(draft) + routes.stranded_sections(draft) + unseen_defects(draft)
   if not problems.is_empty() { fail BadNotes(problems) }
   Survey { plan: draft }
 }

@@ -42,3 +42,30 @@ test "a section may lead to two outlets, and an outlet may have no sections" {
 test "notes with nothing in them are refused" {
   expect errors_in(each("", "# to do\n")) == ["1: the notes declare no outlet and no section"]
 }
+
+test "a loop is reported on the line that completes it, with its sections and their lines" {
+  expect errors_in(flue + "s c\nj b > c\nj c > a")
+    == ["6: the joins on lines 3, 5, 6 form a loop: c > a > b > c"]
+}
+
+test "the smallest loops have one section and two" {
+  expect errors_in(flue + "j a > a") == ["4: the joins on this line form a loop: a > a"]
+  expect errors_in(flue + "j b > a") == ["4: the joins on lines 3, 4 form a loop: b > a > b"]
+}
+
+test "a flue that splits and comes together again is a loop, even at its outlet" {
+  expect errors_in(flue + "s c\nj a > c > pot")
+    == ["5: the joins on lines 3, 5 form a loop: c > pot < b < a > c"]
+}
+
+test "two routes that share their top aren't a loop" {
+  expect errors_in(flue + "s c\nj c > b > pot").is_empty()
+}
+
+test "loops, stranded sections and unseen defects are all reported at once" {
+  expect errors_in(flue + "d a: crack\ns c d\nj c > d > c") == [
+    "4: a has a defect, but no cam line says that the camera went through it",
+    "5: c, d lead to no outlet",
+    "6: the joins on this line form a loop: d > c > d",
+  ]
+}

@@ -1,0 +1,134 @@
+// Finds loops in the joins. The arrows' directions don't matter here, because a flue that splits
+// and comes together again is a ring too.
+import graph
+import ./plan { Join, Plan }
+import ./problems { Problem }
+
+part proofs/loops
+
+// One step of a walk: it leaves `part` by the join at position `join`.
+pub spec data Step { part: Int, join: Int }
+
+// Whether the walk comes back to where it began, without using any join twice.
+pub spec fn is_loop(joins: [Join], walk: [Step]) -> Bool {
+  walk.size > 0 and every at, step in walk {
+    joins.get(step.join) is some(join)
+      and connects(join, step.part, walk[next_step(walk, at)].part)
+      and every earlier in 0..at { walk[earlier].join != step.join }
+  }
+}
+
+spec fn next_step(walk: [Step], at: Int) -> Int {
+  if at + 1 < walk.size { at + 1 } else { 0 }
+}
+
+spec fn connects(join: Join, a: Int, b: Int) -> Bool {
+  (join.from == a and join.to == b) or (join.from == b and join.to == a)
+}
+
+pub spec fn has_no_loop(joins: [Join]) -> Bool {
+  every walk: List<Step> { not is_loop(joins, walk) }
+}
+
+// Where a part is in a spanning forest. Each part but a root hangs from one join.
+data Place { depth: Size, hangs_from: Size? }
+
+// Returns a problem for each join that connects two parts that earlier joins already connect.
+pub fn closed_loops(draft: Plan) -> List<Problem> {
+  claim if result.is_empty() { has_no_loop(draft.joins) }
+
+  forest = spanning_forest(draft)
+  var problems = List<Problem>()
+  for at, join in draft.joins {
+    invariant if problems.is_empty() {
+      every done in 0..at { is_in(forest, draft.joins[done], done) }
+    }
+
+    if not is_in(forest, join, at) {
+      problems.push(Problem { line: join.line, message: describe_loop(draft, forest, join) })
+    }
+  }
+
+  proof if problems.is_empty() { forest_has_no_loop(forest, draft.joins) }
+  problems
+}
+
+// Whether the deeper end of the join hangs from it.
+fn is_in(forest: [Place], join: Join, position: Int) -> Bool {
+  from = forest.get(join.from) else return false
+  to = forest.get(join.to) else return false
+  if from.depth > to.depth {
+    from.hangs_from == position
+  } else {
+    to.depth > from.depth and to.hangs_from == position
+  }
+}
+
+// Earlier joins are preferred, so a loop is reported on the line that completes it.
+fn spanning_forest(draft: Plan) -> List<Place> {
+  var connected = graph.UnionFind.new()
+  var joins_at = List.filled(draft.parts.size, List<Size>())
+  for at, join in draft.joins {
+    if connected.union(join.from, join.to) {
+      joins_at[join.from].push(at)
+      joins_at[join.to].push(at)
+    }
+  }
+
+  var forest = List.filled(draft.parts.size, Place { depth: 0, hangs_from: none })
+  for root in 0..forest.size {
+    if forest[root].hangs_from is not none { continue }
+
+    var pending: List<Size> = [root]
+    while pending.pop() is some(part) {
+      for at in joins_at[part] {
+        if forest[part].hangs_from == at { continue }
+
+        child = other_end(draft.joins[at], part)
+        forest[child] = Place { depth: forest[part].depth + 1, hangs_from: at }
+        pending.push(child)
+      }
+    }
+  }
+
+  forest
+}
+
+fn other_end(join: Join, part: Size) -> Size {
+  if join.from == part { join.to } else { join.from }
+}
+
+// Spells the loop out in the notation, as in "a > b < c < a", and lists the lines that it's on.
+fn describe_loop(draft: Plan, forest: [Place], closing: Join) -> Text {
+  joins = [closing] + path(draft, forest, closing.to, closing.from)
+  var part = closing.from, chain = copy draft.parts[closing.from].name.text
+  for join in joins {
+    arrow = if join.from == part { ">" } else { "<" }
+    part = other_end(join, part)
+    chain += " {arrow} {draft.parts[part].name.text}"
+  }
+
+  lines = Set.of(joins.map(join => join.line)).keys().sorted().map(line => "{line}")
+  place = if lines.size == 1 { "this line" } else { "lines {lines.join(", ")}" }
+  "the joins on {place} form a loop: {chain}"
+}
+
+// Returns the joins between two parts of one tree, by climbing from both until they meet.
+fn path(draft: Plan, forest: [Place], start: Size, end: Size) -> List<Join> {
+  var near = start, far = end, near_joins = List<Join>(), far_joins = List<Join>()
+  while near != far {
+    if forest[near].depth >= forest[far].depth {
+      near_joins.push(climb(draft, forest, edit near))
+    } else {
+      far_joins.push(climb(draft, forest, edit far))
+    }
+  }
+
+  near_joins + far_joins.reversed()
+}
+
+fn climb(draft: Plan, forest: [Place], edit part: Size) -> Join {
+  join = draft.joins[forest[part].hangs_from else panic("two parts of a tree meet by its root")]
+  part = other_end(join, part)
+  join
+}
