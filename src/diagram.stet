@@ -24,15 +24,26 @@ type Item =
 const passing_flue = "│  "
 
 pub fn draw(survey: Survey) -> Text {
-  branches = ordered_branches(survey.plan)
-  defects = survey.plan.defects.group_by(defect => defect.section)
-  survey.plan.outlets()
-    .map(outlet => {
-      var rows = List<Row>()
-      lay_out(branches, outlet, 0, edit rows)
-      heading(survey.plan.parts[outlet]) + draw_rows(survey.plan, defects, rows)
-    })
-    .join("\n")
+  layout = Layout(survey.plan)
+  survey.plan.outlets().map(outlet => layout.draw_outlet(outlet)).join("\n")
+}
+
+// The plan, indexed for drawing. Each list has an entry for every part.
+type Layout {
+  plan: read Plan,
+  branches: List<List<Size>>,
+  exits: List<List<Size>>,
+  defects: List<List<Text>>,
+}
+
+fn Layout.new(draft: Plan) -> Layout {
+  var exits = List.filled(draft.parts.size, List<Size>())
+  for join in draft.joins { exits[join.from].push(join.to) }
+
+  var defects = List.filled(draft.parts.size, List<Text>())
+  for defect in draft.defects { defects[defect.section].push(defect.description) }
+
+  Layout { plan: draft, branches: ordered_branches(draft), exits, defects }
 }
 
 // Returns each part's feeders, with the one that has the most sections below it last.
@@ -70,29 +81,50 @@ fn lay_out(branches: [List<Size>], top: Size, depth: Size, edit rows: List<Row>)
   }
 }
 
-fn heading(outlet: plan.Part) -> Text {
-  description = if outlet.description.is_empty() { "" } else { ": {outlet.description}" }
-  "▲ OUTLET {outlet.name.text}{description}\n"
-}
+fn Layout.draw_outlet(self, outlet: Size) -> Text {
+  var rows = List<Row>()
+  lay_out(@branches, outlet, 0, edit rows)
 
-fn draw_rows(draft: Plan, defects: Map<Size, List<plan.Defect>>, rows: [Row]) -> Text {
-  var lines: List<List<Text>> = [["│"]]
-  for row in rows {
-    margin = passing_flue.repeat(row.depth)
-    match row.item {
-      :fork => lines.push(["{margin}├──┐"])
-      :gap => lines.push(["{margin}│"])
-      :section(at) => {
-        part = draft.parts[at]
-        state = inspection(part)
-        wall = margin + state.wall
-        lines.push(["{wall} {part.name.text}", state.label, part.description])
-        for defect in defects.get(at) else [] {
-          lines.push([wall, "  ✗ DEFECT", defect.description])
-        }
-      }
-    }
+  part = @plan.parts[outlet]
+  description = if part.description.is_empty() { "" } else { ": {part.description}" }
+  heading = "▲ OUTLET {part.name.text}{description}\n"
+  if rows.is_empty() {
+    return heading + "NOT INSPECTED: no section is joined to this outlet\n"
   }
 
-  unicode.format_table(lines, [])
+  sections = rows.filter_map(row => if row.item is :section(at) { at } else { none })
+  flues = unicode.format_table(rows.flat_map(row => @cells(row)), [])
+  "{heading}│\n{flues}{@tally(sections)}\n"
+}
+
+// Returns the lines of a row, each in three columns: the drawing, a label and any text. The
+// inspector's own text stays in the last, where it can't be taken for a label.
+fn Layout.cells(self, row: Row) -> List<List<Text>> {
+  margin = passing_flue.repeat(row.depth)
+  match row.item {
+    :fork => [["{margin}├──┐"]]
+    :gap => [["{margin}│"]]
+    :section(at) => @section_cells(at, margin)
+  }
+}
+
+fn Layout.section_cells(self, at: Size, margin: Str) -> List<List<Text>> {
+  part = @plan.parts[at]
+  state = inspection(part)
+  wall = margin + state.wall
+  var lines: List<List<Text>> = [["{wall} {part.name.text}", state.label, part.description]]
+  if @exits[at].size > 1 {
+    lines.push([wall, "  ↑ SPLITS", "into {@plan.names(@exits[at]).join(", ")}"])
+  }
+
+  for defect in @defects[at] { lines.push([wall, "  ✗ DEFECT", defect]) }
+  lines
+}
+
+fn Layout.tally(self, sections: [Size]) -> Text {
+  unseen = sections.count(at => not @plan.parts[at].is_traversed)
+  defects = sections.sum(at => @defects[at].size)
+  coverage = if unseen > 0 { "{unseen.with_commas()} NOT INSPECTED" } else { "all inspected" }
+  "{sections.size.with_noun("section", "sections")}, {coverage}, "
+    + "{defects.with_noun("defect", "defects")} recorded"
 }

@@ -19,6 +19,7 @@ test "a straight flue is drawn from the top down, with each defect beside its se
     █           ✗ DEFECT     soot
     ░ bend    NOT INSPECTED  45 degrees
     █ hearth  inspected
+    3 sections, 1 NOT INSPECTED, 2 defects recorded
 
     """
 }
@@ -45,6 +46,7 @@ test "the largest branch carries straight on, and the others step aside" {
     ░ e        NOT INSPECTED
     ░ f        NOT INSPECTED
     ░ i        NOT INSPECTED
+    9 sections, 6 NOT INSPECTED, 1 defect recorded
 
     """
 }
@@ -55,10 +57,39 @@ test "each outlet has its own diagram, and wide characters keep the columns stra
     │
     █ 煙突  inspected
     █ a     inspected
+    2 sections, all inspected, 0 defects recorded
 
     ▲ OUTLET west
     │
     █ b  inspected
+    1 section, all inspected, 0 defects recorded
 
     """
+}
+
+test "a section that leads to two outlets is drawn under both, with all that's below it" {
+  expect diagram_of("o east west\ns a b c\nj a > b > east c\nj c > west\nc a\nd a: crack") == """
+    ▲ OUTLET east
+    │
+    ░ b  NOT INSPECTED
+    ░      ↑ SPLITS     into east, c
+    █ a  inspected
+    █      ✗ DEFECT     crack
+    2 sections, 1 NOT INSPECTED, 1 defect recorded
+
+    ▲ OUTLET west
+    │
+    ░ c  NOT INSPECTED
+    ░ b  NOT INSPECTED
+    ░      ↑ SPLITS     into east, c
+    █ a  inspected
+    █      ✗ DEFECT     crack
+    3 sections, 2 NOT INSPECTED, 1 defect recorded
+
+    """
+}
+
+test "an outlet with no sections doesn't pass for a sound flue" {
+  expect diagram_of("o pot: capped")
+    == "▲ OUTLET pot: capped\nNOT INSPECTED: no section is joined to this outlet\n"
 }
