@@ -1,0 +1,225 @@
+// Compares the program with a slow, plain model of the spec, which shares no code with it. Parts
+// are numbered, with the outlets first, and part 3 is named p3.
+import random
+import ./diagram
+import ./problems { Problem }
+import ./survey { Survey }
+
+const outlet_count = 2
+
+data House {
+  part_count: Int,
+  joins: Set<(Int, Int)> = Set(),
+  traversed: Set<Int> = Set(),
+  defects: List<Int> = [],
+}
+
+fn House.sections(self) -> List<Int> {
+  List.filled_by(@part_count - outlet_count, at => at + outlet_count)
+}
+
+fn House.lines(self) -> List<Text> {
+  List.filled_by(outlet_count, outlet => "o p{outlet}")
+    + @sections().map(section => "s p{section}")
+    + @joins.map(((from, to)) => if (from + to) % 2 == 0 {
+      "j p{from} > p{to}"
+    } else {
+      "j p{to} < p{from}"
+    })
+    + @traversed.map(section => "c p{section}")
+    + List.filled_by(@defects.size, at => "d p{@defects[at]}: crack{at}")
+}
+
+fn House.leading_to(self, goals: [Int]) -> Set<Int> {
+  var found = Set.of(goals)
+  for _ in 0..@part_count {
+    for (from, to) in @joins {
+      if found.has(to) { found.add(from) }
+    }
+  }
+
+  found
+}
+
+// Cuts off loose ends until there are none. Only a loop can survive that.
+fn House.has_loop(self) -> Bool {
+  var left = @joins.keys()
+  for _ in 0..@joins.size {
+    ends = left.map(join => join.0) + left.map(join => join.1)
+    left.retain(
+      ((from, to)) => ends.count(end => end == from) > 1 and ends.count(end => end == to) > 1
+    )
+  }
+
+  not left.is_empty()
+}
+
+// What an outlet's diagram has to show, as sorted sentences.
+fn House.facts_below(self, outlet: Int) -> List<Text> {
+  below = @leading_to([outlet])
+  var facts = @joins.filter(((_, to)) => below.has(to)).map(((from, to)) => "p{from} feeds p{to}")
+  for section in @sections().filter(it => below.has(it)) {
+    facts.push("p{section} is {if @traversed.has(section) { "█ inspected" } else { "░ NOT" }}")
+    if @joins.count(((from, _)) => from == section) > 1 { facts.push("p{section} splits") }
+  }
+
+  for at, section in @defects {
+    if below.has(section) { facts.push("p{section} has crack{at}") }
+  }
+
+  facts.sorted()
+}
+
+// Reads the same sentences off a diagram, by following its lines as a person would.
+fn facts_drawn(drawing: Str, outlet: Int) -> List<Text> {
+  lines = drawing.lines()
+  expect lines[0] == "▲ OUTLET p{outlet}"
+
+  // The last part that was drawn in each column.
+  var above: List<Text> = ["p{outlet}"], facts = List<Text>()
+  for line in lines[1..lines.size - 1] {
+    column = line.count("│  ")
+    match line.words().filter(word => word != "│")[..] {
+      [] => above.truncate(column + 1)
+      ["├──┐"] => above.push(above[column])
+      [_, "↑", "SPLITS", ..] => facts.push("{above[column]} splits")
+      [_, "✗", "DEFECT", defect] => facts.push("{above[column]} has {defect}")
+      [wall, name, label, ..] => {
+        facts.push("{name} feeds {above[column]}")
+        facts.push("{name} is {wall} {label}")
+        above[column] = name
+      }
+      else => panic("a line that doesn't belong in a diagram: {line}")
+    }
+  }
+
+  facts.sorted()
+}
+
+fn parts_named_in(text: Str) -> List<Int> {
+  text.split_in(ascii_set(" ,:")).filter_map(word => (try word.strip_prefix("p")).to_int())
+}
+
+// The loop in the message has to be made of the house's joins, with one of them on its line.
+fn expect_real_loop(house: House, message: Str, line: Str) {
+  chain = message.cut(':').1 else panic("the loop comes after a colon")
+  stops = parts_named_in(chain)
+  arrows = chain.words().filter(word => word == ">" or word == "<")
+  joins = List.filled_by(arrows.size, at => if arrows[at] == ">" {
+    (stops[at], stops[at + 1])
+  } else {
+    (stops[at + 1], stops[at])
+  })
+
+  expect stops.first() == stops.last() and Set.of(joins).size == joins.size
+  expect joins.all(join => house.joins.has(join))
+  expect line.starts_with("j ") and parts_named_in(line).sorted() == stops[..2].sorted()
+}
+
+fn expect_right_errors(house: House, lines: [Text], problems: [Problem]) {
+  var stranded = List<Int>(), unseen = List<Int>(), has_loop = false
+  for problem in problems {
+    line = lines[problem.line - 1]
+    if problem.message.contains("form a loop") {
+      has_loop = true
+      expect_real_loop(house, problem.message, line)
+    } else if problem.message.contains("to no outlet") {
+      group = parts_named_in(problem.message.cut(':').0)
+      expect group.any(section => line == "s p{section}")
+      stranded.extend(group)
+    } else {
+      [section] = parts_named_in(problem.message) else panic("a defect is in one section")
+      expect line.starts_with("d p{section}:")
+      unseen.push(section)
+    }
+  }
+
+  vented = house.leading_to([0, 1])
+  expect has_loop == house.has_loop()
+  expect stranded.sorted() == house.sections().filter(section => not vented.has(section))
+  expect unseen.sorted()
+    == house.defects.filter(section => not house.traversed.has(section)).sorted()
+}
+
+fn expect_agreement(house: House, seed: u64) {
+  var lines = house.lines(), rng = random.new(seed)
+  rng.shuffle(edit lines)
+  accepted = Survey.from_notes(lines.join("\n")) catch e {
+    expect not e.problems.is_empty()
+    return expect_right_errors(house, lines, e.problems)
+  }
+
+  expect_right_errors(house, lines, [])
+  drawings = diagram.draw(accepted).split_text("\n\n").map(it => "{it}").sorted()
+  expect drawings.size == outlet_count
+  for outlet, drawing in drawings {
+    expect facts_drawn(drawing, outlet) == house.facts_below(outlet)
+  }
+}
+
+test "every way of joining three sections and two outlets agrees with the model" {
+  for choice in 0..1 << 15 {
+    var house = House { part_count: 5, traversed: Set.of([2, 3]), defects: [3] }
+    for bit in 0..15 {
+      if ((choice >> bit) & 1) == 1 { house.joins.add((outlet_count + bit / 5, bit % 5)) }
+    }
+
+    expect_agreement(house, u64(choice))
+  }
+}
+
+// The first two steps keep the notes good, and the others may spoil them.
+type Step =
+  | extend(onto: u8, is_traversed: Bool)
+  | extend_and_find_defects(onto: u8, count: Few)
+  | add_unjoined
+  | add_join(from: u8, to: u8)
+  | add_defect(section: u8)
+
+type Few = Int where 1 <= it <= 3
+
+fn House.add_section(edit self, onto: u8) -> Int {
+  @joins.add((@part_count, Int(onto) % @part_count))
+  @part_count += 1
+  @part_count - 1
+}
+
+fn House.apply(edit self, step: Step) {
+  sections = @sections()
+  match step {
+    :extend(onto, is_traversed) => {
+      section = @add_section(onto)
+      if is_traversed { @traversed.add(section) }
+    }
+    :extend_and_find_defects(onto, count) => {
+      section = @add_section(onto)
+      @traversed.add(section)
+      @defects.grow_by(count, section)
+    }
+    :add_unjoined => @part_count += 1
+    :add_join(from, to) => {
+      @joins.add((sections[Int(from) % sections.size], Int(to) % @part_count))
+    }
+    :add_defect(section) => @defects.push(sections[Int(section) % sections.size])
+  }
+}
+
+test "larger houses agree with the model after each step, in any order of lines" (
+  steps: List<Step>,
+  seed: u64,
+) {
+  var house = House { part_count: 3, joins: Set.of([(2, 0)]) }
+  for step in steps {
+    // A step that could spoil the notes is tried on a copy, so the house goes on growing.
+    var changed = house
+    changed.apply(step)
+    expect_agreement(changed, seed)
+    if step is :extend(_, _) | :extend_and_find_defects(_, _) { house = changed }
+  }
+}
+
+test "houses with several mistakes agree with the model" (steps: List<Step>, seed: u64) {
+  var house = House { part_count: 3, joins: Set.of([(2, 0)]) }
+  for step in steps { house.apply(step) }
+  expect_agreement(house, seed)
+}
