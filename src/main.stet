@@ -14,7 +14,7 @@ import ./survey { Survey }
 //   c stack                   says where the camera went
 //   d stack: crack at 2 m     records a defect, where the camera went
 //
-// A comment starts with #, anywhere before a line's colon.
+// Before a line's colon, a word that begins with # starts a comment.
 data Options { file: cli.FileOrDash? }
 
 Options is cli.Cli { file as "FILE" }

@@ -106,10 +106,12 @@ fn printable_text(bytes: [u8]) -> Text {
 }
 
 // Returns what's before and after the colon. A # starts a comment only before the colon, so that
-// "d stack: brick #3 is loose" keeps all of its text.
+// "d stack: brick #3 is loose" keeps all of its text, and only at the start of a word, so that
+// "c flue#2" can't be read as "c flue".
 fn split_line(line: Str) -> (Text, Text) {
   (before_colon, after_colon) = line.cut(':')
-  (head, comment) = before_colon.cut('#')
+  spaced = " {before_colon}"
+  (head, comment) = spaced.cut_text(" #")
   text = if comment is none { after_colon else "" } else { "" }
   (unicode.trim(head), unicode.trim(text))
 }

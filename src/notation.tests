@@ -52,6 +52,10 @@ test "a comment starts before the colon, and never cuts a defect short" {
   expect parse("d a: brick #3: gap > 5 mm").defects[0].description == "brick #3: gap > 5 mm"
 }
 
+test "a # inside a name is part of the name" {
+  expect parse("c flue#2 #3").traversals.map(name => name.text) == ["flue#2"]
+}
+
 test "a file from another editor reads the same" {
   expect parse("\u{feff}s\ta:\tred\tbrick \r\n\u{a0}c a\r\n") == parse("s a: red brick\nc a")
 }
