@@ -19,3 +19,22 @@
 5. The diagram shows what I wrote: every section, join and defect is in its place, and a section
    that wasn't inspected never looks as if it was.
 6. Good notes are never refused, whatever order I typed their lines in.
+
+## Other rules that a user would notice
+
+- Errors come in three rounds: lines that can't be read, then names, then loops, stranded sections
+  and defects. A round is reported in full, by line, and the next waits until it's mended.
+- A loop is reported on the line that completes it. Sections that are cut off together get one
+  error, at the declaration of the first one that nothing leads on from, or else of the first one.
+- Outlets and sections share their names, and each is declared exactly once. The diagram and the
+  last round of errors spell a name as it was declared.
+- Repeating a join or a cam mention changes nothing. A repeated defect is shown twice.
+- No arrow can lead out of an outlet, and a cam line can't name one.
+- A defect needs its text. A join or a cam line can't have any.
+- Notes that declare nothing are refused, at line 1.
+- An outlet with no sections is accepted, and shown as not inspected.
+- Outlets are drawn in the order of their declarations. At a junction, side branches come smallest
+  first, and the branch with the most sections carries straight on. Ties keep their joins' order.
+- A section that splits counts in the totals of each outlet that it leads to, as do those below it.
+- Notes are UTF-8, with LF or CR LF. A tab is a space, and any other control character or direction
+  mark is an error, even in a comment.
