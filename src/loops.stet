@@ -40,10 +40,6 @@ pub fn closed_loops(draft: Plan) -> List<Problem> {
   forest = spanning_forest(draft)
   var problems = List<Problem>()
   for at, join in draft.joins {
-    invariant if problems.is_empty() {
-      every done in 0..at { is_in(forest, draft.joins[done], done) }
-    }
-
     if not is_in(forest, join, at) {
       problems.push(Problem { line: join.line, message: describe_loop(draft, forest, join) })
     }

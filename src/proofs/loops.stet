@@ -20,7 +20,11 @@ proof fn walk_is_no_loop(forest: [Place], joins: [Join], walk: [Step]) {
     at = deepest(forest, walk)
     before = if at == 0 { walk.size - 1 } else { at - 1 }
     prove next_step(walk, before) == at
+
+    // It hangs from the join that leaves it,
     prove forest[walk[at].part].hangs_from == walk[at].join
+
+    // and from the one that reaches it, so the walk uses one join twice.
     prove forest[walk[at].part].hangs_from == walk[before].join
   }
 }
