@@ -99,7 +99,8 @@ These are proved, starting from the lines as they were read:
 
 These are only tested:
 
-- Reading each line's text, and deciding which spellings are the same name.
+- Reading each line's text, deciding which spellings are the same name, and the one line of code
+  that passes the notes from each proved stage to the next.
 - That good notes are never refused, and that errors give the right lines and sections.
 - That the diagram shows every section, join and defect in its place, and marks what wasn't
   inspected.
