@@ -46,38 +46,7 @@ pub fn Plan.feeders(self) -> List<List<Size>> {
 
 // Fails with a problem for each name that's declared twice, never declared, or of the wrong kind.
 pub fn resolve(notes: Notes) -> Plan {
-  // The parts are the ones that were declared, and a part counts as traversed exactly when some
-  // cam line names it, wherever that line is.
-  claim if succeeds {
-    result.parts.size == notes.declarations.size and every at, part in result.parts {
-      part.name == notes.declarations[at].name
-        and part.kind == notes.declarations[at].kind
-        and part.is_traversed == notes.traversals.any(name => name.key == part.name.key)
-    }
-  }
-
-  // No defect is lost, made up, or moved to a section with another name.
-  claim if succeeds {
-    result.defects.size == notes.defects.size and every at, defect in result.defects {
-      defect.description == notes.defects[at].description
-        and is_named(result.parts, defect.section, notes.defects[at].section)
-    }
-  }
-
-  // No join is lost, made up or turned around, and a name stands for just one part.
-  claim if succeeds {
-    every note in notes.joins { result.joins.any(join => is_noted(result.parts, join, note)) }
-  }
-
-  claim if succeeds {
-    every join in result.joins { notes.joins.any(note => is_noted(result.parts, join, note)) }
-  }
-
-  claim if succeeds {
-    every at, part in result.parts {
-      every earlier in 0..at { result.parts[earlier].name.key != part.name.key }
-    }
-  }
+  claim if succeeds { is_plan_of(result, notes) }
 
   positions = first_declarations(notes.declarations)
   problems = redeclarations(notes.declarations, positions) + misused_names(notes, positions)
@@ -97,6 +66,45 @@ pub fn resolve(notes: Notes) -> Plan {
       description: it.description,
       line: it.section.line,
     }),
+  }
+}
+
+// Whether the plan says just what the notes say.
+pub spec fn is_plan_of(draft: Plan, notes: Notes) -> Bool {
+  has_parts_of(draft, notes) and has_defects_of(draft, notes) and has_joins_of(draft, notes)
+}
+
+// The parts are the ones that were declared, and a name stands for just one of them. A part counts
+// as traversed exactly when some cam line names it, wherever that line is.
+spec fn has_parts_of(draft: Plan, notes: Notes) -> Bool {
+  draft.parts.size == notes.declarations.size and every at, part in draft.parts {
+    part.name == notes.declarations[at].name
+      and part.kind == notes.declarations[at].kind
+      and part.description == notes.declarations[at].description
+      and part.is_traversed == notes.traversals.any(name => name.key == part.name.key)
+      and every earlier in 0..at { draft.parts[earlier].name.key != part.name.key }
+  }
+}
+
+// No defect is lost, made up, or moved to a section with another name.
+spec fn has_defects_of(draft: Plan, notes: Notes) -> Bool {
+  draft.defects.size == notes.defects.size and every at, defect in draft.defects {
+    defect.description == notes.defects[at].description
+      and defect.line == notes.defects[at].section.line
+      and is_named(draft.parts, defect.section, notes.defects[at].section)
+  }
+}
+
+// No join is lost, made up or turned around. One that was typed twice is there only once.
+spec fn has_joins_of(draft: Plan, notes: Notes) -> Bool {
+  notes.joins.all(note => draft.joins.any(join => is_noted(draft.parts, join, note)))
+    and draft.joins.all(join => notes.joins.any(note => is_noted(draft.parts, join, note)))
+    and are_distinct(draft.joins)
+}
+
+spec fn are_distinct(joins: [Join]) -> Bool {
+  every at, join in joins {
+    every earlier in joins[..at] { earlier.from != join.from or earlier.to != join.to }
   }
 }
 
@@ -135,6 +143,8 @@ fn distinct_joins(notes: [JoinNote], positions: Map<Text, Size>) -> List<Join> {
     any note in notes { is_lookup(join, note, positions) }
   }
 
+  claim are_distinct(result)
+
   var joins = List<Join>(), seen = Set<(Size, Size)>()
   for at, note in notes {
     invariant every done in notes[..at] {
@@ -144,6 +154,8 @@ fn distinct_joins(notes: [JoinNote], positions: Map<Text, Size>) -> List<Join> {
     invariant every ends in seen {
       any join in joins { join.from == ends.0 and join.to == ends.1 }
     }
+
+    invariant are_distinct(joins) and every join in joins { seen.has((join.from, join.to)) }
 
     from = position_of(note.from, positions)
     to = position_of(note.to, positions)

@@ -17,7 +17,19 @@ pub type Survey { pub readonly plan: Plan }
 
 // Mistakes in the notation are reported before mistakes in names, and those before the rest, since
 // one mistyped line would otherwise cause a string of misleading errors.
-pub fn Survey.from_notes(input: [u8]) -> Survey { accept(plan.resolve(notation.parse(input))) }
+pub fn Survey.from_notes(input: [u8]) -> Survey {
+  // The survey says just what the notes say.
+  claim if succeeds {
+    notation.parse(input) returns notes and plan.is_plan_of(result.plan, notes)
+  }
+
+  // Nobody is told of a defect in a section that no cam line names.
+  claim if succeeds and notation.parse(input) returns notes {
+    every defect in notes.defects { notes.traversals.any(name => name.key == defect.section.key) }
+  }
+
+  accept(plan.resolve(notation.parse(input)))
+}
 
 fn accept(take draft: Plan) -> Survey {
   claim if succeeds { result.plan == old draft }
