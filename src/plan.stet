@@ -3,6 +3,8 @@
 import ./notation { Declaration, DefectNote, JoinNote, Kind, Name, Notes }
 import ./problems { BadNotes, Problem }
 
+part proofs/plan
+
 // An outlet or a section. Joins and defects refer to a part by its position in the plan.
 pub data Part { name: Name, kind: Kind, description: Text, is_traversed: Bool }
 
@@ -46,9 +48,11 @@ pub fn Plan.feeders(self) -> List<List<Size>> {
 
 // Fails with a problem for each name that's declared twice, never declared, or of the wrong kind.
 pub fn resolve(notes: Notes) -> Plan {
+  claim succeeds == has_good_names(notes)
   claim if succeeds { is_plan_of(result, notes) }
 
   positions = first_declarations(notes.declarations)
+  proof names_are_good(notes, positions)
   problems = redeclarations(notes.declarations, positions) + misused_names(notes, positions)
   if not problems.is_empty() { fail BadNotes(problems) }
 
@@ -67,6 +71,27 @@ pub fn resolve(notes: Notes) -> Plan {
       line: it.section.line,
     }),
   }
+}
+
+// Whether each name is declared exactly once, and an outlet is only named at the head of an arrow.
+pub spec fn has_good_names(notes: Notes) -> Bool {
+  are_declared_once(notes.declarations)
+    and notes.joins.all(join => is_declared(notes, join.from, :section))
+    and notes.joins.all(
+      join => is_declared(notes, join.to, :section) or is_declared(notes, join.to, :outlet)
+    )
+    and notes.traversals.all(name => is_declared(notes, name, :section))
+    and notes.defects.all(defect => is_declared(notes, defect.section, :section))
+}
+
+spec fn are_declared_once(declarations: [Declaration]) -> Bool {
+  every at, declaration in declarations {
+    every earlier in 0..at { declarations[earlier].name.key != declaration.name.key }
+  }
+}
+
+spec fn is_declared(notes: Notes, name: Name, kind: Kind) -> Bool {
+  notes.declarations.any(it => it.name.key == name.key and it.kind == kind)
 }
 
 // Whether the plan says just what the notes say.
@@ -119,6 +144,7 @@ spec fn is_noted(parts: [Part], join: Join, note: JoinNote) -> Bool {
 // Returns the position of each key's first declaration.
 fn first_declarations(declarations: [Declaration]) -> Map<Text, Size> {
   claim every key, at in result { at < declarations.size and declarations[at].name.key == key }
+  claim every declaration in declarations { result.has(declaration.name.key) }
 
   var positions = Map<Text, Size>()
   for at, declaration in declarations {
@@ -170,9 +196,8 @@ spec fn is_lookup(join: Join, note: JoinNote, positions: Map<Text, Size>) -> Boo
 }
 
 fn redeclarations(declarations: [Declaration], positions: Map<Text, Size>) -> List<Problem> {
-  claim if result.is_empty() {
-    every at, declaration in declarations { positions.get(declaration.name.key) == at }
-  }
+  claim result.is_empty()
+    == every at, declaration in declarations { positions.get(declaration.name.key) == at }
 
   var problems = List<Problem>()
   for at, declaration in declarations {
@@ -188,9 +213,15 @@ fn redeclarations(declarations: [Declaration], positions: Map<Text, Size>) -> Li
 }
 
 fn misused_names(notes: Notes, positions: Map<Text, Size>) -> List<Problem> {
+  claim result.is_empty() == are_all_fit(notes, positions)
+
   // A set, since a name in the middle of a chain is part of two joins.
   var problems = Set<Problem>()
-  for (name, role) in mentions(notes) {
+  found = mentions(notes)
+  for done, (name, role) in found {
+    invariant problems.is_empty()
+      == every it in found[..done] { is_fit(notes, positions, it.0, it.1) }
+
     kind = positions.get(name.key).map(at => notes.declarations[at].kind)
     if misuse(kind, role) is some(reason) {
       problems.add(Problem { line: name.line, message: "{name.text} {reason}" })
@@ -203,6 +234,14 @@ fn misused_names(notes: Notes, positions: Map<Text, Size>) -> List<Problem> {
 type Role = join_source | join_target | traversed | defective
 
 fn mentions(notes: Notes) -> List<(Name, Role)> {
+  claim every join in notes.joins {
+    result.has((join.from, :join_source)) and result.has((join.to, :join_target))
+  }
+
+  claim every name in notes.traversals { result.has((name, :traversed)) }
+  claim every defect in notes.defects { result.has((defect.section, :defective)) }
+  claim every it in result { is_mentioned(notes, it.0, it.1) }
+
   var found = List<(Name, Role)>()
   for join in notes.joins {
     found.push((join.from, :join_source))

@@ -1,0 +1,37 @@
+// Why looking each name up by its first declaration refuses exactly the notes with a bad name.
+part of plan
+
+spec fn is_mentioned(notes: Notes, name: Name, role: Role) -> Bool {
+  match role {
+    :join_source => notes.joins.any(join => join.from == name)
+    :join_target => notes.joins.any(join => join.to == name)
+    :traversed => notes.traversals.has(name)
+    :defective => notes.defects.any(defect => defect.section == name)
+  }
+}
+
+spec fn are_all_fit(notes: Notes, positions: Map<Text, Size>) -> Bool {
+  notes.joins.all(join => is_fit(notes, positions, join.from, :join_source))
+    and notes.joins.all(join => is_fit(notes, positions, join.to, :join_target))
+    and notes.traversals.all(name => is_fit(notes, positions, name, :traversed))
+    and notes.defects.all(defect => is_fit(notes, positions, defect.section, :defective))
+}
+
+spec fn is_fit(notes: Notes, positions: Map<Text, Size>, name: Name, role: Role) -> Bool {
+  positions.get(name.key) is some(at)
+    and notes.declarations.get(at) is some(declaration)
+    and (declaration.kind == :section or role == :join_target)
+}
+
+proof fn names_are_good(notes: Notes, positions: Map<Text, Size>) {
+  require every key, at in positions {
+    notes.declarations.get(at) is some(declaration) and declaration.name.key == key
+  }
+
+  require every declaration in notes.declarations { positions.has(declaration.name.key) }
+  claim are_declared_once(notes.declarations)
+    == every at, declaration in notes.declarations { positions.get(declaration.name.key) == at }
+  claim if are_declared_once(notes.declarations) {
+    are_all_fit(notes, positions) == has_good_names(notes)
+  }
+}
