@@ -26,46 +26,57 @@ spec fn connects(join: Join, a: Int, b: Int) -> Bool {
   (join.from == a and join.to == b) or (join.from == b and join.to == a)
 }
 
+// This wraps the list so that `every` covers walks of any length.
+pub spec data Walk { steps: List<Step> }
+
 pub spec fn has_no_loop(joins: [Join]) -> Bool {
-  every walk: List<Step> { not is_loop(joins, walk) }
+  every walk: Walk { not is_loop(joins, walk.steps) }
+}
+
+// Returns a problem for each join that connects two parts that earlier joins already connect.
+pub fn closed_loops(draft: Plan) -> List<Problem> {
+  claim result.is_empty() == has_no_loop(draft.joins)
+
+  is_closing = find_closing(draft.joins)
+  forest = spanning_forest(draft, is_closing)
+  var problems = List<Problem>()
+  for at, join in draft.joins {
+    invariant problems.is_empty() == every done in 0..at { not is_closing[done] }
+
+    if is_closing[at] {
+      problems.push(Problem { line: join.line, message: describe_loop(draft, forest, join) })
+    }
+  }
+
+  proof loops_have_closing_joins(draft.joins)
+  problems
+}
+
+// Returns a flag for each join, which is set if it's the one that completes a loop.
+fn find_closing(joins: [Join]) -> List<Bool> {
+  claim result.size == joins.size
+  claim every at, is_closing in result { is_closing == closes_loop(joins, at) }
+
+  var connected = graph.UnionFind.new(), is_closing = List<Bool>()
+  for at, join in joins {
+    invariant is_closing.size == at
+    invariant every done in 0..at { is_closing[done] == closes_loop(joins, done) }
+    invariant every part: Size { connected.smallest_in_set(part) == group(joins, at, part) }
+
+    is_closing.push(not connected.union(join.from, join.to))
+  }
+
+  is_closing
 }
 
 // Where a part is in a spanning forest. Each part but a root hangs from one join.
 data Place { depth: Size, hangs_from: Size? }
 
-// Returns a problem for each join that connects two parts that earlier joins already connect.
-pub fn closed_loops(draft: Plan) -> List<Problem> {
-  claim if result.is_empty() { has_no_loop(draft.joins) }
-
-  forest = spanning_forest(draft)
-  var problems = List<Problem>()
-  for at, join in draft.joins {
-    if not is_in(forest, join, at) {
-      problems.push(Problem { line: join.line, message: describe_loop(draft, forest, join) })
-    }
-  }
-
-  proof if problems.is_empty() { forest_has_no_loop(forest, draft.joins) }
-  problems
-}
-
-// Whether the deeper end of the join hangs from it.
-fn is_in(forest: [Place], join: Join, position: Int) -> Bool {
-  from = forest.get(join.from) else return false
-  to = forest.get(join.to) else return false
-  if from.depth > to.depth {
-    from.hangs_from == position
-  } else {
-    to.depth > from.depth and to.hangs_from == position
-  }
-}
-
-// Earlier joins are preferred, so a loop is reported on the line that completes it.
-fn spanning_forest(draft: Plan) -> List<Place> {
-  var connected = graph.UnionFind.new()
+// The forest has all the joins but those that complete a loop.
+fn spanning_forest(draft: Plan, is_closing: [Bool]) -> List<Place> {
   var joins_at = List.filled(draft.parts.size, List<Size>())
   for at, join in draft.joins {
-    if connected.union(join.from, join.to) {
+    if not is_closing[at] {
       joins_at[join.from].push(at)
       joins_at[join.to].push(at)
     }

@@ -1,45 +1,179 @@
-// Why joins that are all in a forest can't form a loop.
+// Why there's a loop exactly when some join connects two parts that earlier joins already connect.
 part of loops
 
-proof fn forest_has_no_loop(forest: [Place], joins: [Join]) {
-  require every at, join in joins { is_in(forest, join, at) }
-  claim has_no_loop(joins)
+// The lowest part that the first `count` joins connect to `part`.
+spec fn group(joins: [Join], count: Int, part: Int) -> Int {
+  decreases count
 
-  prove every walk: List<Step> { not is_loop(joins, walk) } by {
-    walk_is_no_loop(forest, joins, walk)
+  if count <= 0 or count > joins.size { return part }
+  own = group(joins, count - 1, part)
+  from = group(joins, count - 1, joins[count - 1].from)
+  to = group(joins, count - 1, joins[count - 1].to)
+  if own == from or own == to { min(from, to) } else { own }
+}
+
+spec fn closes_loop(joins: [Join], at: Int) -> Bool {
+  joins.get(at) is some(join) and group(joins, at, join.from) == group(joins, at, join.to)
+}
+
+proof fn loops_have_closing_joins(joins: [Join]) {
+  claim has_no_loop(joins) == every at in 0..joins.size { not closes_loop(joins, at) }
+
+  prove every at in 0..joins.size {
+    if closes_loop(joins, at) { not has_no_loop(joins) }
+  } by {
+    closing_join_makes_loop(joins, at)
+  }
+
+  prove every walk: Walk {
+    if is_loop(joins, walk.steps) {
+      any at in 0..joins.size { closes_loop(joins, at) }
+    }
+  } by {
+    latest_join_closes(joins, walk.steps)
   }
 }
 
-// The deepest part of a loop would have to hang from both the join that reaches it and the join
-// that leaves it.
-proof fn walk_is_no_loop(forest: [Place], joins: [Join], walk: [Step]) {
-  require every at, join in joins { is_in(forest, join, at) }
-  claim not is_loop(joins, walk)
+// The rest of a loop leads from one end of its latest join round to the other, by earlier joins.
+proof fn latest_join_closes(joins: [Join], walk: [Step]) {
+  require is_loop(joins, walk)
+  claim closes_loop(joins, walk[latest(walk)].join)
 
-  if is_loop(joins, walk) {
-    at = deepest(forest, walk)
-    before = if at == 0 { walk.size - 1 } else { at - 1 }
-    prove next_step(walk, before) == at
+  at = latest(walk)
+  count = walk[at].join
+  prove every other in 0..walk.size {
+    if other != at {
+      group(joins, count, walk[other].part)
+        == group(joins, count, walk[next_step(walk, other)].part)
+    }
+  } by {
+    prove walk[other].join < count
+    ends_are_grouped(joins, count, walk[other].join)
+  }
 
-    // It hangs from the join that leaves it,
-    prove forest[walk[at].part].hangs_from == walk[at].join
+  prove every other in 0..at + 1 {
+    group(joins, count, walk[other].part) == group(joins, count, walk[0].part)
+  }
 
-    // and from the one that reaches it, so the walk uses one join twice.
-    prove forest[walk[at].part].hangs_from == walk[before].join
+  prove every other in at + 1..walk.size {
+    group(joins, count, walk[other].part) == group(joins, count, walk[at + 1].part)
   }
 }
 
-spec fn depth_of(forest: [Place], step: Step) -> Int { forest.get(step.part)?.depth else 0 }
-
-spec fn deepest(forest: [Place], walk: [Step]) -> Int {
+spec fn latest(walk: [Step]) -> Int {
   require walk.size > 0
   claim 0 <= result < walk.size
-  claim every step in walk { depth_of(forest, step) <= depth_of(forest, walk[result]) }
+  claim every step in walk { step.join <= walk[result].join }
 
   last = walk.size - 1
   if last == 0 { return 0 }
-  earlier = deepest(forest, walk[..last])
-  if depth_of(forest, walk[last]) > depth_of(forest, walk[earlier]) { last } else { earlier }
+  earlier = latest(walk[..last])
+  if walk[last].join > walk[earlier].join { last } else { earlier }
+}
+
+proof fn ends_are_grouped(joins: [Join], count: Int, at: Int) {
+  require 0 <= at < count <= joins.size
+  decreases count
+  claim group(joins, count, joins[at].from) == group(joins, count, joins[at].to)
+
+  if at < count - 1 { ends_are_grouped(joins, count - 1, at) }
+}
+
+// A trail between the ends of a join, and then that join, is a loop.
+proof fn closing_join_makes_loop(joins: [Join], at: Int) {
+  require closes_loop(joins, at)
+  claim not has_no_loop(joins)
+
+  join = joins[at]
+  trail_is_found(joins, at, join.from, join.to)
+  steps: List<Step> = trail(joins, at, join.from, join.to) + [Step { part: join.to, join: at }]
+  found_loop(joins, Walk { steps })
+}
+
+proof fn found_loop(joins: [Join], walk: Walk) {
+  require is_loop(joins, walk.steps)
+  claim not has_no_loop(joins)
+}
+
+// A way from `start` to `end` by the first `count` joins, if they're in the same group.
+spec fn trail(joins: [Join], count: Int, start: Int, end: Int) -> [Step] {
+  decreases count
+
+  if count <= 0 or count > joins.size { return [] }
+  last = count - 1
+  if group(joins, last, start) == group(joins, last, end) { return trail(joins, last, start, end) }
+  (near, far) = ends_from(joins, last, start)
+  trail(joins, last, start, near) + [Step { part: near, join: last }] + trail(joins, last, far, end)
+}
+
+// The ends of the join at `at`, with the one that earlier joins connect to `start` first.
+spec fn ends_from(joins: [Join], at: Int, start: Int) -> (Int, Int) {
+  join = joins.get(at) else return (start, start)
+  is_forward = group(joins, at, start) == group(joins, at, join.from)
+  if is_forward { (join.from, join.to) } else { (join.to, join.from) }
+}
+
+// Whether the walk leads from `start` to `end`, without using any join twice.
+spec fn is_trail(joins: [Join], walk: [Step], start: Int, end: Int) -> Bool {
+  stop(walk, 0, end) == start and every at, step in walk {
+    joins.get(step.join) is some(join)
+      and connects(join, step.part, stop(walk, at + 1, end))
+      and every earlier in 0..at { walk[earlier].join != step.join }
+  }
+}
+
+spec fn stop(walk: [Step], at: Int, end: Int) -> Int {
+  if 0 <= at < walk.size { walk[at].part } else { end }
+}
+
+// Whether the walk uses only the first `count` joins, and only those in the group of `start`.
+spec fn stays_in_group(joins: [Join], count: Int, walk: [Step], start: Int) -> Bool {
+  every step in walk {
+    0 <= step.join < count
+      and joins.get(step.join) is some(join)
+      and group(joins, count, join.from) == group(joins, count, start)
+  }
+}
+
+proof fn trail_is_found(joins: [Join], count: Int, start: Int, end: Int) {
+  require 0 <= count <= joins.size, group(joins, count, start) == group(joins, count, end)
+  decreases count
+  claim is_trail(joins, trail(joins, count, start, end), start, end)
+  claim stays_in_group(joins, count, trail(joins, count, start, end), start)
+
+  if count > 0 {
+    last = count - 1
+    if group(joins, last, start) == group(joins, last, end) {
+      trail_is_found(joins, last, start, end)
+    } else {
+      (near, far) = ends_from(joins, last, start)
+      trail_is_found(joins, last, start, near)
+      trail_is_found(joins, last, far, end)
+      first = trail(joins, last, start, near)
+      second = trail(joins, last, far, end)
+      trails_link(joins, first, Step { part: near, join: last }, second, start, far, end)
+    }
+  }
+}
+
+proof fn trails_link(
+  joins: [Join],
+  first: [Step],
+  link: Step,
+  second: [Step],
+  start: Int,
+  far: Int,
+  end: Int,
+) {
+  require is_trail(joins, first, start, link.part), is_trail(joins, second, far, end)
+  require joins.get(link.join) is some(join) and connects(join, link.part, far)
+  require every step in first { step.join != link.join }
+  require every step in second { step.join != link.join }
+  require every a in first {
+    every b in second { a.join != b.join }
+  }
+
+  claim is_trail(joins, first + [link] + second, start, end)
 }
 
 // This checks the definition itself, which would be worth nothing if no walk could meet it.
@@ -48,10 +182,10 @@ pub proof fn bypass_is_a_loop(a: Size, b: Size, c: Size, joins: [Join]) {
   require connects(joins[0], a, b), connects(joins[1], b, c), connects(joins[2], a, c)
   claim not has_no_loop(joins)
 
-  walk: List<Step> = [
+  steps: List<Step> = [
     Step { part: a, join: 0 },
     Step { part: b, join: 1 },
     Step { part: c, join: 2 },
   ]
-  prove is_loop(joins, walk)
+  found_loop(joins, Walk { steps })
 }
