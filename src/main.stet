@@ -29,6 +29,20 @@ fn main() -> u8 {
   claim never uses Stdout except [io.write_stdout, cli.read, cli.report]  // cli prints the help.
   claim if Survey.from_notes failed { result == 1 }
 
+  // What's written is the whole drawing of the survey of all that was read, once.
+  claim before Survey.from_notes(notes) {
+    last io.Reader.read_all returned input and notes == input
+  }
+
+  claim before io.write_stdout(output) {
+    last Survey.from_notes returned survey and output == diagram.draw(survey)
+  }
+
+  claim io.write_stdout.calls.size <= 1
+
+  // Accepted notes exit with 0 exactly when their diagram was written.
+  claim if Survey.from_notes returned _ { (result == 0) == io.write_stdout returned _ }
+
   options = cli.read<Options>("flue") catch e { return cli.report(e) }
   input = io.reader_or_stdin(options.file?.path()).read_all() catch e {
     return io.report(exit_unreadable, "flue: {e}")

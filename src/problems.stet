@@ -7,5 +7,7 @@ pub data BadNotes { problems: List<Problem> }
 
 // Puts the problems in the order of their lines.
 pub fn BadNotes.new(problems: [Problem]) -> BadNotes {
+  claim is_permutation(result.problems, problems)
+
   BadNotes { problems: problems.sorted_by(problem => problem.line) }
 }

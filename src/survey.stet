@@ -18,6 +18,15 @@ pub type Survey { pub readonly plan: Plan }
 // Mistakes in the notation are reported before mistakes in names, and those before the rest, since
 // one mistyped line would otherwise cause a string of misleading errors.
 pub fn Survey.from_notes(input: [u8]) -> Survey {
+  // Good notes are never refused, and bad ones always are.
+  claim if notation.parse(input) returns notes {
+    succeeds
+      == (plan.has_good_names(notes) and plan.resolve(notes) returns draft and is_sound(draft))
+  }
+
+  // A refusal always comes with a reason.
+  claim if fails BadNotes { problems } { not problems.is_empty() }
+
   // The survey says just what the notes say.
   claim if succeeds {
     notation.parse(input) returns notes and plan.is_plan_of(result.plan, notes)
@@ -31,7 +40,18 @@ pub fn Survey.from_notes(input: [u8]) -> Survey {
   accept(plan.resolve(notation.parse(input)))
 }
 
+// Whether the plan has something in it, and breaks none of the spec's three rules.
+spec fn is_sound(draft: Plan) -> Bool {
+  not draft.parts.is_empty()
+    and loops.has_no_loop(draft.joins)
+    and (every part in 0..draft.parts.size { routes.leads_to_outlet(draft, part) })
+    and every defect in draft.defects {
+      draft.parts.get(defect.section) is some(part) and part.kind == :section and part.is_traversed
+    }
+}
+
 fn accept(take draft: Plan) -> Survey {
+  claim succeeds == is_sound(old draft)
   claim if succeeds { result.plan == old draft }
 
   // Empty notes break no rule, but an empty diagram could pass for a survey that found nothing.
