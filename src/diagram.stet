@@ -2,7 +2,10 @@
 import graph
 import unicode
 import ./plan { Plan }
+import ./routes
 import ./survey { Survey }
+
+part reading, proofs/diagram
 
 table Inspection | wall: Str | label: Str {
   inspected      | "█"       | "inspected"
@@ -35,8 +38,11 @@ type Layout {
   exits: List<List<Size>>,
   defects: List<List<Text>>,
 }
+  claim are_feeders(@branches, @plan)
 
 fn Layout.new(draft: Plan) -> Layout {
+  claim result.plan == draft
+
   var exits = List.filled(draft.parts.size, List<Size>())
   for join in draft.joins { exits[join.from].push(join.to) }
 
@@ -48,6 +54,8 @@ fn Layout.new(draft: Plan) -> Layout {
 
 // Returns each part's feeders, with the one that has the most sections below it last.
 fn ordered_branches(draft: Plan) -> List<List<Size>> {
+  claim are_feeders(result, draft)
+
   var branches = draft.feeders(), sizes = List.filled(draft.parts.size, 1)
   bottom_up = graph.Graph
       .of(branches, (edges, feeders) => for it in feeders { edges.add(it) })
@@ -56,6 +64,8 @@ fn ordered_branches(draft: Plan) -> List<List<Size>> {
   }
 
   for part in bottom_up {
+    invariant are_feeders(branches, draft)
+
     edit feeders = branches[part]
     sizes[part] += feeders.sum(feeder => sizes[feeder])
     feeders.sort_by(feeder => sizes[feeder])
@@ -66,13 +76,35 @@ fn ordered_branches(draft: Plan) -> List<List<Size>> {
 
 // Adds the rows for all that's below `top`. The largest branch carries straight on and the others
 // step aside, so the depth, and this recursion, grow only with the logarithm of the survey's size.
-fn lay_out(branches: [List<Size>], top: Size, depth: Size, edit rows: List<Row>) {
+fn lay_out(
+  branches: [List<Size>],
+  top: Size,
+  depth: Size,
+  edit rows: List<Row>,
+  outlet: ProofOnly<Size>,
+) {
+  proved require part_above(rows, outlet, depth) == top
+  claim is_left_alone(old rows, rows, outlet, depth)
+  claim is_grown(branches, links(old rows, outlet), links(rows, outlet), none)
+  claim is_expanded(branches, links(rows, outlet), top)
+
   var part = top
   while branches[part].last() is some(largest) {
-    for side in branches[part][..branches[part].size - 1] {
+    invariant part_above(rows, outlet, depth) == part
+    invariant is_left_alone(old rows, rows, outlet, depth)
+    invariant is_grown(branches, links(old rows, outlet), links(rows, outlet), part)
+    invariant part == top or is_expanded(branches, links(rows, outlet), top)
+
+    for done, side in branches[part][..branches[part].size - 1] {
+      invariant part_above(rows, outlet, depth) == part
+      invariant is_left_alone(old rows, rows, outlet, depth)
+      invariant is_grown(branches, links(old rows, outlet), links(rows, outlet), part)
+      invariant part == top or is_expanded(branches, links(rows, outlet), top)
+      invariant every it in branches[part][..done] { has_link(links(rows, outlet), it, part) }
+
       rows.push(Row { depth, item: :fork })
       rows.push(Row { depth: depth + 1, item: :section(side) })
-      lay_out(branches, side, depth + 1, edit rows)
+      lay_out(branches, side, depth + 1, edit rows, outlet)
       rows.push(Row { depth, item: :gap })
     }
 
@@ -81,10 +113,16 @@ fn lay_out(branches: [List<Size>], top: Size, depth: Size, edit rows: List<Row>)
   }
 }
 
-fn Layout.draw_outlet(self, outlet: Size) -> Text {
-  var rows = List<Row>()
-  lay_out(@branches, outlet, 0, edit rows)
+fn Layout.rows_below(self, outlet: Size) -> List<Row> {
+  claim shows_joins(result, @plan, outlet)
 
+  var rows = List<Row>()
+  lay_out(@branches, outlet, 0, edit rows, proof_only(outlet))
+  rows
+}
+
+fn Layout.draw_outlet(self, outlet: Size) -> Text {
+  rows = @rows_below(outlet)
   part = @plan.parts[outlet]
   description = if part.description.is_empty() { "" } else { ": {part.description}" }
   heading = "▲ OUTLET {part.name.text}{description}\n"

@@ -5,14 +5,14 @@ import ./problems { Problem }
 
 part proofs/routes
 
-spec data Steps { count: Int }
+pub spec data Steps { count: Int }
 
 // Whether following arrows from `part` can bring you to an outlet.
 pub spec fn leads_to_outlet(draft: Plan, part: Int) -> Bool {
   any steps: Steps { leads_out_within(draft, part, steps.count) }
 }
 
-spec fn leads_out_within(draft: Plan, part: Int, steps: Int) -> Bool {
+pub spec fn leads_out_within(draft: Plan, part: Int, steps: Int) -> Bool {
   decreases steps
 
   if draft.parts.get(part) is some(found) and found.kind == :outlet { return true }
