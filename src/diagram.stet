@@ -27,8 +27,13 @@ type Item =
 const passing_flue = "│  "
 
 pub fn draw(survey: Survey) -> Text {
+  // It has a true diagram for each outlet, and nothing else.
+  claim is_drawing(result, survey.plan)
+
   layout = Layout(survey.plan)
-  survey.plan.outlets().map(outlet => layout.draw_outlet(outlet)).join("\n")
+  diagrams = survey.plan.outlets().map(outlet => layout.draw_outlet(outlet))
+  proof found_drawing(diagrams, survey.plan)
+  diagrams.join("\n")
 }
 
 // The plan, indexed for drawing. Each list has an entry for every part.
@@ -39,15 +44,25 @@ type Layout {
   defects: List<List<Text>>,
 }
   claim are_feeders(@branches, @plan)
+  claim every at, exits in @exits { exits == exits_from(@plan.joins, at) }
+  claim every at, defects in @defects { defects == defects_in(@plan.defects, at) }
 
 fn Layout.new(draft: Plan) -> Layout {
   claim result.plan == draft
 
   var exits = List.filled(draft.parts.size, List<Size>())
-  for join in draft.joins { exits[join.from].push(join.to) }
+  for done, join in draft.joins {
+    invariant every at, found in exits { found == exits_from(draft.joins[..done], at) }
+
+    exits[join.from].push(join.to)
+  }
 
   var defects = List.filled(draft.parts.size, List<Text>())
-  for defect in draft.defects { defects[defect.section].push(defect.description) }
+  for done, defect in draft.defects {
+    invariant every at, found in defects { found == defects_in(draft.defects[..done], at) }
+
+    defects[defect.section].push(defect.description)
+  }
 
   Layout { plan: draft, branches: ordered_branches(draft), exits, defects }
 }
@@ -122,22 +137,35 @@ fn Layout.rows_below(self, outlet: Size) -> List<Row> {
 }
 
 fn Layout.draw_outlet(self, outlet: Size) -> Text {
+  claim is_diagram(result, @plan, outlet)
+
   rows = @rows_below(outlet)
   part = @plan.parts[outlet]
   description = if part.description.is_empty() { "" } else { ": {part.description}" }
   heading = "▲ OUTLET {part.name.text}{description}\n"
-  if rows.is_empty() {
-    return heading + "NOT INSPECTED: no section is joined to this outlet\n"
+  lines = rows.flat_map(row => @cells(row))
+  prove lines == rows.flat_map(row => row_lines(@plan, row))
+  text = if rows.is_empty() {
+    heading + "NOT INSPECTED: no section is joined to this outlet\n"
+  } else {
+    "{heading}│\n{unicode.format_table(lines, [])}{@tally(sections_in(rows))}\n"
   }
 
-  sections = rows.filter_map(row => if row.item is :section(at) { at } else { none })
-  flues = unicode.format_table(rows.flat_map(row => @cells(row)), [])
-  "{heading}│\n{flues}{@tally(sections)}\n"
+  proof found_diagram(text, Sketch { rows, lines }, @plan, outlet)
+  text
+}
+
+fn sections_in(rows: [Row]) -> List<Size> {
+  claim result == drawn_sections(rows)
+
+  rows.filter_map(row => if row.item is :section(at) { at } else { none })
 }
 
 // Returns the lines of a row, each in three columns: the drawing, a label and any text. The
 // inspector's own text stays in the last, where it can't be taken for a label.
 fn Layout.cells(self, row: Row) -> List<List<Text>> {
+  claim result == row_lines(@plan, row)
+
   margin = passing_flue.repeat(row.depth)
   match row.item {
     :fork => [["{margin}├──┐"]]
@@ -147,6 +175,15 @@ fn Layout.cells(self, row: Row) -> List<List<Text>> {
 }
 
 fn Layout.section_cells(self, at: Size, margin: Str) -> List<List<Text>> {
+  claim result == section_lines(@plan, at, margin)
+
+  // No line of a section that the camera missed has the solid wall, or says that it was inspected.
+  claim if not @plan.parts[at].is_traversed {
+    every line in result {
+      appears_at(line[0], "░", margin.size) and line[1] != "inspected"
+    }
+  }
+
   part = @plan.parts[at]
   state = inspection(part)
   wall = margin + state.wall
@@ -160,6 +197,11 @@ fn Layout.section_cells(self, at: Size, margin: Str) -> List<List<Text>> {
 }
 
 fn Layout.tally(self, sections: [Size]) -> Text {
+  claim result == totals(@plan, sections)
+
+  // Totals that cover a section that the camera missed always warn of it.
+  claim if sections.any(at => not @plan.parts[at].is_traversed) { result.contains("NOT INSPECTED") }
+
   unseen = sections.count(at => not @plan.parts[at].is_traversed)
   defects = sections.sum(at => @defects[at].size)
   coverage = if unseen > 0 { "{unseen.with_commas()} NOT INSPECTED" } else { "all inspected" }

@@ -23,6 +23,8 @@ pub fn Plan.outlets(self) -> List<Size> {
     if part.kind == :outlet { result.has(at) }
   }
 
+  claim result == range_list(0, @parts.size).filter(at => @parts.get(at)?.kind == :outlet)
+
   var outlets = List<Size>()
   for at, part in @parts {
     if part.kind == :outlet { outlets.push(at) }

@@ -1,6 +1,95 @@
 // What a diagram says to someone who reads it. The drawing's claims are in these terms.
 part of diagram
 
+spec fn is_drawing(text: [u8], draft: Plan) -> Bool {
+  any diagrams: List<Text> {
+    text == diagrams.join("\n") and are_diagrams(diagrams, draft)
+  }
+}
+
+spec fn are_diagrams(diagrams: [Text], draft: Plan) -> Bool {
+  outlets = range_list(0, draft.parts.size).filter(at => draft.parts.get(at)?.kind == :outlet)
+  diagrams.size == outlets.size
+    and every at, diagram in diagrams { is_diagram(diagram, draft, outlets[at]) }
+}
+
+// A diagram's rows, and their lines before the columns are padded.
+data Sketch { rows: List<Row>, lines: List<List<Text>> }
+
+spec fn is_diagram(text: [u8], draft: Plan, outlet: Int) -> Bool {
+  any sketch: Sketch { is_drawn_from(text, sketch, draft, outlet) }
+}
+
+spec fn is_drawn_from(text: [u8], sketch: Sketch, draft: Plan, outlet: Int) -> Bool {
+  part = draft.parts.get(outlet) else return false
+  if not shows_joins(sketch.rows, draft, outlet) { return false }
+  if sketch.rows.is_empty() {
+    return text == heading_of(part) + "NOT INSPECTED: no section is joined to this outlet\n"
+  }
+
+  sketch.lines == sketch.rows.flat_map(row => row_lines(draft, row))
+    and unicode.format_table(sketch.lines, []) returns _
+    and text
+      == heading_of(part)
+        + "│\n"
+        + unicode.format_table(sketch.lines, [])
+        + totals(draft, drawn_sections(sketch.rows))
+        + "\n"
+}
+
+spec fn heading_of(outlet: plan.Part) -> [u8] {
+  "▲ OUTLET "
+    + outlet.name.text
+    + (if outlet.description.is_empty() { "" } else { ": " })
+    + outlet.description
+    + "\n"
+}
+
+spec fn row_lines(draft: Plan, row: Row) -> [[[u8]]] {
+  margin = "│  ".repeat(row.depth)
+  match row.item {
+    :fork => [[margin + "├──┐"]]
+    :gap => [[margin + "│"]]
+    :section(at) => section_lines(draft, at, margin)
+  }
+}
+
+// A section's own line says whether the camera went through it. Then come where it splits to, if
+// it does, and each of its defects.
+spec fn section_lines(draft: Plan, at: Int, margin: [u8]) -> [[[u8]]] {
+  part = draft.parts.get(at) else return []
+  wall = margin + if part.is_traversed { "█" } else { "░" }
+  label = if part.is_traversed { "inspected" } else { "NOT INSPECTED" }
+  exits = exits_from(draft.joins, at).map(to => draft.parts.get(to)?.name.text else "")
+  [[wall + " " + part.name.text, label, part.description]]
+    + (if exits.size > 1 { [[wall, "  ↑ SPLITS", "into " + exits.join(", ")]] } else { [] })
+    + defects_in(draft.defects, at).map(defect => [wall, "  ✗ DEFECT", defect])
+}
+
+spec fn exits_from(joins: [plan.Join], section: Int) -> [Size] {
+  joins.filter(join => join.from == section).map(join => join.to)
+}
+
+spec fn defects_in(defects: [plan.Defect], section: Int) -> [Text] {
+  defects.filter(defect => defect.section == section).map(defect => defect.description)
+}
+
+spec fn drawn_sections(rows: [Row]) -> [Size] {
+  rows.filter_map(row => if row.item is :section(at) { at } else { none })
+}
+
+spec fn totals(draft: Plan, sections: [Size]) -> [u8] {
+  unseen = sections.count(at => draft.parts.get(at)?.is_traversed != true)
+  defects = sections.sum(at => defects_in(draft.defects, at).size)
+  decimal_with_commas(sections.size)
+    + (if sections.size == 1 { " section, " } else { " sections, " })
+    + (if unseen == 0 { "all inspected" } else { decimal_with_commas(unseen) + " NOT INSPECTED" })
+    + ", "
+    + decimal_with_commas(defects)
+    + (if defects == 1 { " defect" } else { " defects" })
+    + " recorded"
+}
+
 // Whether the rows show just the joins that are below the outlet.
 spec fn shows_joins(rows: [Row], draft: Plan, outlet: Int) -> Bool {
   drawn = links(rows, outlet)

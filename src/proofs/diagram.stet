@@ -49,3 +49,13 @@ proof fn route_is_drawn(draft: Plan, part: Int, steps: Int) {
     }
   }
 }
+
+proof fn found_diagram(text: [u8], sketch: Sketch, draft: Plan, outlet: Int) {
+  require is_drawn_from(text, sketch, draft, outlet)
+  claim is_diagram(text, draft, outlet)
+}
+
+proof fn found_drawing(diagrams: List<Text>, draft: Plan) {
+  require are_diagrams(diagrams, draft)
+  claim is_drawing(diagrams.join("\n"), draft)
+}
