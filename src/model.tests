@@ -18,9 +18,31 @@ fn House.sections(self) -> List<Int> {
   List.filled_by(@part_count - outlet_count, at => at + outlet_count)
 }
 
+// Most of these could be taken for a piece of the drawing, or of the notation.
+const descriptions: List<Text> = [
+  "",
+  "9 in brick, unlined",
+  "inspected",
+  "NOT INSPECTED",
+  "█ p2  inspected",
+  "│  ├──┐",
+  "✗ DEFECT",
+  "brick #3: gap > 5 mm",
+  "煙突",
+]
+
+fn House.description(self, part: Int) -> Str {
+  descriptions[(part / 2 + @joins.size) % descriptions.size]
+}
+
+// What follows the part's name, where it's declared and in an outlet's heading.
+fn House.suffix(self, part: Int) -> Text {
+  if @description(part).is_empty() { "" } else { ": {@description(part)}" }
+}
+
 fn House.lines(self) -> List<Text> {
-  List.filled_by(outlet_count, outlet => "o p{outlet}")
-    + @sections().map(section => "s p{section}")
+  List.filled_by(outlet_count, outlet => "o p{outlet}{@suffix(outlet)}")
+    + @sections().map(section => "s p{section}{@suffix(section)}")
     + @joins.map(((from, to)) => if (from + to) % 2 == 0 {
       "j p{from} > p{to}"
     } else {
@@ -59,8 +81,10 @@ fn House.facts_below(self, outlet: Int) -> List<Text> {
   below = @leading_to([outlet])
   var facts = @joins.filter(((_, to)) => below.has(to)).map(((from, to)) => "p{from} feeds p{to}")
   for section in @sections().filter(it => below.has(it)) {
-    facts.push("p{section} is {if @traversed.has(section) { "█ inspected" } else { "░ NOT" }}")
-    if @joins.count(((from, _)) => from == section) > 1 { facts.push("p{section} splits") }
+    state = if @traversed.has(section) { "█ inspected" } else { "░ NOT INSPECTED" }
+    facts.push("p{section} is {state}: {@description(section)}")
+    exits = @joins.filter(((from, _)) => from == section).map(join => join.1).sorted()
+    if exits.size > 1 { facts.push("p{section} splits into {exits}") }
   }
 
   for at, section in @defects {
@@ -70,25 +94,49 @@ fn House.facts_below(self, outlet: Int) -> List<Text> {
   facts.sorted()
 }
 
-// Reads the same sentences off a diagram, by following its lines as a person would.
-fn facts_drawn(drawing: Str, outlet: Int) -> List<Text> {
-  lines = drawing.lines()
-  expect lines[0] == "▲ OUTLET p{outlet}"
+// The last line of an outlet's diagram.
+fn House.totals_below(self, outlet: Int) -> Text {
+  below = @leading_to([outlet]).keys().filter(part => part != outlet)
+  if below.is_empty() { return "NOT INSPECTED: no section is joined to this outlet" }
 
-  // The last part that was drawn in each column.
-  var above: List<Text> = ["p{outlet}"], facts = List<Text>()
-  for line in lines[1..lines.size - 1] {
-    column = line.count("│  ")
-    match line.words().filter(word => word != "│")[..] {
-      [] => above.truncate(column + 1)
+  missed = below.count(section => not @traversed.has(section))
+  defects = @defects.count(section => below.has(section))
+  [
+    if below.size == 1 { "1 section" } else { "{below.size} sections" },
+    if missed == 0 { "all inspected" } else { "{missed} NOT INSPECTED" },
+    if defects == 1 { "1 defect recorded" } else { "{defects} defects recorded" },
+  ].join(", ")
+}
+
+// Returns the first column of what's left of a line, and the rest. Two spaces end a column.
+fn next_column(text: Str) -> (Str, Str) {
+  (column, rest) = text.cut_text("  ")
+  (column, (rest else "").trim_start())
+}
+
+// Reads the same sentences off a diagram, by following its lines as a person would.
+fn facts_drawn(lines: [Str], outlet: Int) -> List<Text> {
+  // The last part that was drawn in each column, and its wall.
+  var above: List<Text> = ["p{outlet}"], wall = "", facts = List<Text>()
+  for line in lines {
+    var rest = line, column = 0
+    while rest.strip_prefix("│  ") is some(inner) { (rest, column) = (inner, column + 1) }
+
+    (drawn, labeled) = next_column(rest)
+    (label, text) = next_column(labeled)
+    match drawn.words().list()[..] {
+      ["│"] => above.truncate(column + 1)
       ["├──┐"] => above.push(above[column])
-      [_, "↑", "SPLITS", ..] => facts.push("{above[column]} splits")
-      [_, "✗", "DEFECT", defect] => facts.push("{above[column]} has {defect}")
-      [wall, name, label, ..] => {
+      [own_wall, name] => {
         facts.push("{name} feeds {above[column]}")
-        facts.push("{name} is {wall} {label}")
+        facts.push("{name} is {own_wall} {label}: {text}")
         above[column] = name
+        wall = own_wall
       }
+      [same] if same == wall and label == "↑ SPLITS" => {
+        facts.push("{above[column]} splits into {parts_named_in(text).sorted()}")
+      }
+      [same] if same == wall and label == "✗ DEFECT" => facts.push("{above[column]} has {text}")
       else => panic("a line that doesn't belong in a diagram: {line}")
     }
   }
@@ -125,7 +173,7 @@ fn expect_right_errors(house: House, lines: [Text], problems: [Problem]) {
       expect_real_loop(house, problem.message, line)
     } else if problem.message.contains("to no outlet") {
       group = parts_named_in(problem.message.cut(':').0)
-      expect group.any(section => line == "s p{section}")
+      expect group.any(section => line == "s p{section}{house.suffix(section)}")
       stranded.extend(group)
     } else {
       [section] = parts_named_in(problem.message) else panic("a defect is in one section")
@@ -153,7 +201,10 @@ fn expect_agreement(house: House, seed: u64) {
   drawings = diagram.draw(accepted).split_text("\n\n").map(it => "{it}").sorted()
   expect drawings.size == outlet_count
   for outlet, drawing in drawings {
-    expect facts_drawn(drawing, outlet) == house.facts_below(outlet)
+    drawn = drawing.lines()
+    expect drawn[0] == "▲ OUTLET p{outlet}{house.suffix(outlet)}"
+    expect facts_drawn(drawn[1..drawn.size - 1], outlet) == house.facts_below(outlet)
+    expect drawn[drawn.size - 1] == house.totals_below(outlet)
   }
 }
 
