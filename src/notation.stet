@@ -110,10 +110,19 @@ fn printable_text(bytes: [u8]) -> Text {
 // "c flue#2" can't be read as "c flue".
 fn split_line(line: Str) -> (Text, Text) {
   (before_colon, after_colon) = line.cut(':')
-  spaced = " {before_colon}"
-  (head, comment) = spaced.cut_text(" #")
-  text = if comment is none { after_colon else "" } else { "" }
-  (unicode.trim(head), unicode.trim(text))
+  if comment_start(before_colon) is some(at) { return (unicode.trim(before_colon[..at]), "") }
+  (unicode.trim(before_colon), unicode.trim(after_colon else ""))
+}
+
+// A word begins after any kind of space, as it does where names are read.
+fn comment_start(head: Str) -> Size? {
+  var is_word_start = true
+  for (at, char) in unicode.char_indices(head) {
+    if char == '#' and is_word_start { return at }
+    is_word_start = char.is_space()
+  }
+
+  none
 }
 
 fn parse_keyword(word: Str) -> Keyword {

@@ -1,4 +1,6 @@
+import random { Rng }
 import tasks
+import ./typist
 
 fn joins_in(input: Str) -> Text {
   parse(input).joins.map(join => "{join.from.text}>{join.to.text}").join(" ")
@@ -52,6 +54,12 @@ test "a comment starts before the colon, and never cuts a defect short" {
   expect parse("d a: brick #3: gap > 5 mm").defects[0].description == "brick #3: gap > 5 mm"
 }
 
+test "a comment can start after any kind of space" {
+  space = each("\u{a0}", "\u{3000}")
+  expect parse("{space}# c b\nc a{space}# not b: too tight").traversals.map(name => name.text)
+    == ["a"]
+}
+
 test "a # inside a name is part of the name" {
   expect parse("c flue#2 #3").traversals.map(name => name.text) == ["flue#2"]
 }
@@ -94,4 +102,92 @@ test "damaged notes are read or refused, and never hang" (changes: [(u8, u8)]) {
   var input = copy "o é: pot # 1\ns a, b\nj a b > é < c # x\nc a\nd a: crack\n".bytes
   for (position, byte) in changes { input[Int(position) % input.size] = byte }
   _ = tasks.isolated(limits: tasks.Limits { cpu: :total(1s) }, () => errors_in(input).size)
+}
+
+fn any_group(edit rng: Rng, max_size: Int) -> List<Int> {
+  List.filled_by(rng.between(1, max_size), _ => rng.below(12))
+}
+
+fn any_line(keyword: typist.Keyword, edit rng: Rng) -> typist.Line {
+  var line = typist.Line { keyword, groups: [any_group(edit rng, 3)] }
+  if keyword == :join {
+    for at in 0..rng.between(1, 4) {
+      line.arrows.push(if rng.chance(0.5) { :right } else { :left })
+      line.groups.push(any_group(edit rng, if line.groups[at].size > 1 { 1 } else { 3 }))
+    }
+  } else if keyword == :defect or (keyword != :cam and rng.chance(0.5)) {
+    line.text = rng.choice(["soot", "#3, P2: gap > 5 mm # wet", "É  <c p1>"]) else panic("texts")
+  }
+
+  line
+}
+
+// What the notes say, as sorted sentences.
+fn facts_read(notes: Notes) -> List<Text> {
+  facts = notes.declarations.map(
+    it => "{it.name.line}: {it.kind.name} {it.name.key} {it.description}"
+  )
+    + notes.joins.map(it => "{it.from.line}: {it.from.key} > {it.to.key}")
+    + notes.traversals.map(name => "{name.line}: cam {name.key} ")
+    + notes.defects.map(it => "{it.section.line}: defect {it.section.key} {it.description}")
+  facts.sorted()
+}
+
+fn facts_typed(page: typist.Page) -> List<Text> {
+  var facts = List<Text>()
+  for number, line in page.lines {
+    facts += if line.keyword == :join {
+      line.joins().map(((from, to)) => "{number}: p{from} > p{to}")
+    } else {
+      line.parts().map(part => "{number}: {line.keyword.name} p{part} {line.text}")
+    }
+  }
+
+  facts.sorted()
+}
+
+test "notes read as they were meant, however they're typed" (
+  keywords: List<typist.Keyword>,
+  seed: u64,
+) {
+  var rng = random.new(seed)
+  lines = keywords.map(keyword => any_line(keyword, edit rng))
+  page = typist.type_up(lines, edit rng)
+  expect facts_read(parse(page.text)) == facts_typed(page)
+}
+
+const bad_lines: List<Text> = [
+  "p1 > p2",
+  "cams p1",
+  "o",
+  "s: brick",
+  "s # p1",
+  "s p1 > p2",
+  "s p1 -p2",
+  "j p1 p2",
+  "j p1 > # p2",
+  "j p1 > p2 > , > p3",
+  "j p1 > p2 p3 < p4 p5",
+  "j p1 > p2: bend",
+  "c p1: but not p2",
+  "c p1 < p2",
+  "d p1",
+  "d p1: ",
+  "d p1 # no: crack",
+  "d: crack",
+  "d p1: \u{202e}crack",
+]
+
+test "every bad line is reported, and no good one" (choices: List<typist.Keyword?>, seed: u64) {
+  var rng = random.new(seed), lines = List<Text>(), bad = List<Int>()
+  for at, choice in choices {
+    if choice is some(keyword) {
+      lines.push(any_line(keyword, edit rng).typed(edit rng))
+    } else {
+      lines.push(bad_lines[rng.below(bad_lines.size)])
+      bad.push(at + 1)
+    }
+  }
+
+  expect errors_in(lines.join("\n")).filter_map(error => error.cut(':').0.to_int()) == bad
 }

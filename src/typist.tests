@@ -1,0 +1,95 @@
+// Types notes for the tests, in all the ways that README.md allows. Part 3 is named p3.
+import random { Rng }
+
+pub type Keyword = outlet | section | join | cam | defect
+
+// What one line means. A join line has an arrow between each two groups, and others have one group.
+pub data Line {
+  keyword: Keyword,
+  groups: List<List<Int>>,
+  arrows: List<Arrow> = [],
+  text: Text = "",
+}
+
+pub type Arrow = right | left
+
+pub fn Line.parts(self) -> List<Int> { @groups.flat_map(group => group) }
+
+pub fn Line.joins(self) -> List<(Int, Int)> {
+  var joins = List<(Int, Int)>()
+  for at, arrow in @arrows {
+    for before in @groups[at] {
+      for after in @groups[at + 1] {
+        joins.push(if arrow == :right { (before, after) } else { (after, before) })
+      }
+    }
+  }
+
+  joins
+}
+
+fn pick(edit rng: Rng, choices: [Text]) -> Text { choices[rng.below(choices.size)] }
+
+// The last two are a no-break space and an ideographic one.
+const spaces: List<Text> = [" ", " ", "   ", "\t", "\u{a0}", "\u{3000}"]
+const comments: List<Text> = ["#", "# c p2 p3", "#p2", "# d p2: crack", "# > p0 # again"]
+
+fn space(edit rng: Rng) -> Text { pick(edit rng, spaces) }
+
+fn padding(edit rng: Rng) -> Text {
+  if rng.chance(0.5) { space(edit rng) } else { "" }
+}
+
+// A declaration's names are always in lower case, so a test knows how they have to be shown.
+fn Line.typed_group(self, group: [Int], edit rng: Rng) -> Text {
+  var typed = ""
+  for at, part in group {
+    if at > 0 {
+      typed += pick(edit rng, [",", ", ", " , ", space(edit rng), space(edit rng)])
+    }
+
+    is_upper = @keyword is not :outlet | :section and rng.chance(0.5)
+    typed += if is_upper { "P{part}" } else { "p{part}" }
+  }
+
+  typed
+}
+
+pub fn Line.typed(self, edit rng: Rng) -> Text {
+  word = if rng.chance(0.5) { @keyword.name } else { @keyword.name[..1] }
+  var typed = padding(edit rng)
+  typed += pick(edit rng, [word, word.upper_ascii(), word[..1].upper_ascii() + word[1..]])
+  typed += space(edit rng) + @typed_group(@groups[0], edit rng)
+  for at, arrow in @arrows {
+    typed += padding(edit rng) + (if arrow == :right { ">" } else { "<" }) + padding(edit rng)
+    typed += @typed_group(@groups[at + 1], edit rng)
+  }
+
+  if not @text.is_empty() {
+    typed += padding(edit rng) + ":" + padding(edit rng) + @text
+  } else if rng.chance(0.3) {
+    typed += space(edit rng) + pick(edit rng, comments)
+  }
+
+  typed + padding(edit rng)
+}
+
+// The notes as they were typed, and what each of their lines means, by its number.
+pub data Page { text: Text, lines: Map<Int, Line> }
+
+// Keeps the lines' order, and puts blank lines and comments among them.
+pub fn type_up(lines: [Line], edit rng: Rng) -> Page {
+  var typed = List<Text>(), numbered = Map<Int, Line>()
+  for line in lines {
+    while rng.chance(0.2) {
+      typed.push(padding(edit rng) + if rng.chance(0.5) { pick(edit rng, comments) } else { "" })
+    }
+
+    typed.push(line.typed(edit rng))
+    numbered[typed.size] = line
+  }
+
+  ending = pick(edit rng, ["\n", "\r\n"])
+  text = pick(edit rng, ["", "\u{feff}"]) + typed.join(ending) + pick(edit rng, ["", ending])
+  Page { text, lines: numbered }
+}
