@@ -1,9 +1,10 @@
 // Compares the program with a slow, plain model of the spec, which shares no code with it. Parts
 // are numbered, with the outlets first, and part 3 is named p3.
-import random
+import random { Rng }
 import ./diagram
 import ./problems { Problem }
 import ./survey { Survey }
+import ./typist { Line, Page }
 
 const outlet_count = 2
 
@@ -40,16 +41,31 @@ fn House.suffix(self, part: Int) -> Text {
   if @description(part).is_empty() { "" } else { ": {@description(part)}" }
 }
 
-fn House.lines(self) -> List<Text> {
-  List.filled_by(outlet_count, outlet => "o p{outlet}{@suffix(outlet)}")
-    + @sections().map(section => "s p{section}{@suffix(section)}")
-    + @joins.map(((from, to)) => if (from + to) % 2 == 0 {
-      "j p{from} > p{to}"
-    } else {
-      "j p{to} < p{from}"
-    })
-    + @traversed.map(section => "c p{section}")
-    + List.filled_by(@defects.size, at => "d p{@defects[at]}: crack{at}")
+// Neighbors in the list have the same text, so that one line can record both.
+fn defect_text(at: Int) -> Text { "crack {at / 2}" }
+
+// A line for each fact, with a few joins and cam mentions repeated.
+fn House.single_lines(self, edit rng: Rng) -> List<Line> {
+  var lines = List.filled_by(@part_count, part => Line {
+    keyword: if part < outlet_count { :outlet } else { :section },
+    groups: [[part]],
+    text: @description(part),
+  })
+
+  for (from, to) in @joins.keys() + @joins.keys().filter(_ => rng.chance(0.2)) {
+    line = Line { keyword: :join, groups: [[from], [to]], arrows: [:right] }
+    lines.push(if rng.chance(0.5) { line.mirrored() } else { line })
+  }
+
+  for section in @traversed.keys() + @traversed.keys().filter(_ => rng.chance(0.2)) {
+    lines.push(Line { keyword: :cam, groups: [[section]] })
+  }
+
+  for at, section in @defects {
+    lines.push(Line { keyword: :defect, groups: [[section]], text: defect_text(at) })
+  }
+
+  lines
 }
 
 fn House.leading_to(self, goals: [Int]) -> Set<Int> {
@@ -88,7 +104,7 @@ fn House.facts_below(self, outlet: Int) -> List<Text> {
   }
 
   for at, section in @defects {
-    if below.has(section) { facts.push("p{section} has crack{at}") }
+    if below.has(section) { facts.push("p{section} has {defect_text(at)}") }
   }
 
   facts.sorted()
@@ -148,9 +164,10 @@ fn parts_named_in(text: Str) -> List<Int> {
   text.split_in(ascii_set(" ,:")).filter_map(word => (try word.strip_prefix("p")).to_int())
 }
 
-// The loop in the message has to be made of the house's joins, with one of them on its line.
-fn expect_real_loop(house: House, message: Str, line: Str) {
-  chain = message.cut(':').1 else panic("the loop comes after a colon")
+// The loop in the message has to be made of the house's joins. The message lists the line where
+// each was first typed, and is reported on the last of those.
+fn expect_real_loop(house: House, page: Page, problem: Problem) {
+  (place, some(chain)) = problem.message.cut(':') else panic("the loop comes after a colon")
   stops = parts_named_in(chain)
   arrows = chain.words().filter(word => word == ">" or word == "<")
   joins = List.filled_by(arrows.size, at => if arrows[at] == ">" {
@@ -161,23 +178,29 @@ fn expect_real_loop(house: House, message: Str, line: Str) {
 
   expect stops.first() == stops.last() and Set.of(joins).size == joins.size
   expect joins.all(join => house.joins.has(join))
-  expect line.starts_with("j ") and parts_named_in(line).sorted() == stops[..2].sorted()
+
+  first_lines = joins.filter_map(
+    join => page.lines.keys().first_where(number => page.lines[number].joins().has(join))
+  )
+  listed = place.split_in(ascii_set(" ,")).filter_map(word => word.to_int())
+  expect problem.line == first_lines[0] and problem.line == first_lines.max()
+  expect Set.of(first_lines) == Set.of(if listed.is_empty() { [problem.line] } else { listed })
 }
 
-fn expect_right_errors(house: House, lines: [Text], problems: [Problem]) {
+fn expect_right_errors(house: House, page: Page, problems: [Problem]) {
   var stranded = List<Int>(), unseen = List<Int>(), has_loop = false
   for problem in problems {
-    line = lines[problem.line - 1]
+    line = page.lines[problem.line]
     if problem.message.contains("form a loop") {
       has_loop = true
-      expect_real_loop(house, problem.message, line)
+      expect_real_loop(house, page, problem)
     } else if problem.message.contains("to no outlet") {
       group = parts_named_in(problem.message.cut(':').0)
-      expect group.any(section => line == "s p{section}{house.suffix(section)}")
+      expect line.keyword == :section and group.any(section => line.parts().has(section))
       stranded.extend(group)
     } else {
       [section] = parts_named_in(problem.message) else panic("a defect is in one section")
-      expect line.starts_with("d p{section}:")
+      expect line.keyword == :defect and line.parts().has(section)
       unseen.push(section)
     }
   }
@@ -190,14 +213,15 @@ fn expect_right_errors(house: House, lines: [Text], problems: [Problem]) {
 }
 
 fn expect_agreement(house: House, seed: u64) {
-  var lines = house.lines(), rng = random.new(seed)
-  rng.shuffle(edit lines)
-  accepted = Survey.from_notes(lines.join("\n")) catch e {
+  var rng = random.new(seed)
+  page =
+    typist.type_up(typist.shuffled_and_merged(house.single_lines(edit rng), edit rng), edit rng)
+  accepted = Survey.from_notes(page.text) catch e {
     expect not e.problems.is_empty()
-    return expect_right_errors(house, lines, e.problems)
+    return expect_right_errors(house, page, e.problems)
   }
 
-  expect_right_errors(house, lines, [])
+  expect_right_errors(house, page, [])
   drawings = diagram.draw(accepted).split_text("\n\n").map(it => "{it}").sorted()
   expect drawings.size == outlet_count
   for outlet, drawing in drawings {

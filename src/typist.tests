@@ -28,6 +28,49 @@ pub fn Line.joins(self) -> List<(Int, Int)> {
   joins
 }
 
+// The same joins, typed from the other end.
+pub fn Line.mirrored(self) -> Line {
+  arrows = @arrows.reversed().map(arrow => if arrow == :right { Arrow.left } else { :right })
+  Line { ..self, groups: @groups.reversed(), arrows }
+}
+
+// Makes the line say what `single` does too, if it can. That has one name, or one join.
+fn Line.absorb(edit self, single: Line) -> Bool {
+  if @keyword != single.keyword or @text != single.text { return false }
+
+  last = @groups.size - 1
+  if @keyword != :join {
+    @groups[0].extend(single.groups[0])
+  } else if @groups[last] == single.groups[0] {
+    @arrows.push(single.arrows[0])
+    @groups.push(single.groups[1])
+  } else if @groups[last - 1] == single.groups[0] and @arrows[last - 1] == single.arrows[0] {
+    @groups[last].extend(single.groups[1])
+  } else {
+    return false
+  }
+
+  true
+}
+
+// Puts lines of one name or one join in any order, and merges some of them into lists and chains.
+pub fn shuffled_and_merged(take singles: List<Line>, edit rng: Rng) -> List<Line> {
+  rng.shuffle(edit singles)
+  var lines = List<Line>()
+  for single in singles {
+    var is_merged = false
+    for edit line in lines {
+      if rng.chance(0.5) { line = line.mirrored() }
+      is_merged = rng.chance(0.6) and (line.absorb(single) or line.absorb(single.mirrored()))
+      if is_merged { break }
+    }
+
+    if not is_merged { lines.push(single) }
+  }
+
+  lines
+}
+
 fn pick(edit rng: Rng, choices: [Text]) -> Text { choices[rng.below(choices.size)] }
 
 // The last two are a no-break space and an ideographic one.
