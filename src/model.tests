@@ -2,7 +2,9 @@
 // are numbered, with the outlets first, and part 3 is named p3.
 import random { Rng }
 import ./diagram
-import ./problems { Problem }
+import ./notation
+import ./plan
+import ./problems { BadNotes, Problem }
 import ./survey { Survey }
 import ./typist { Line, Page }
 
@@ -188,6 +190,8 @@ fn expect_real_loop(house: House, page: Page, problem: Problem) {
 }
 
 fn expect_right_errors(house: House, page: Page, problems: [Problem]) {
+  expect problems.map(problem => problem.line).is_sorted()
+
   var stranded = List<Int>(), unseen = List<Int>(), has_loop = false
   for problem in problems {
     line = page.lines[problem.line]
@@ -297,4 +301,59 @@ test "houses with several mistakes agree with the model" (steps: List<Step>, see
   var house = House { part_count: 3, joins: Set.of([(2, 0)]) }
   for step in steps { house.apply(step) }
   expect_agreement(house, seed)
+}
+
+// With only four names, lines often repeat one, leave one undeclared or misuse an outlet.
+type FewParts = Int where 0 <= it <= 3
+
+// The errors in a page's names, in lower case, and each as far as its first comma.
+fn name_errors(page: Page) -> Set<Text> {
+  var declared = Map<Int, Int>(), errors = Set<Text>()
+  for number, line in page.lines {
+    if line.keyword is not :outlet | :section { continue }
+    for part in line.parts() {
+      if declared.get(part) is some(first) {
+        errors.add("{number}: p{part} is already declared on line {first}")
+      } else {
+        declared[part] = number
+      }
+    }
+  }
+
+  for number, line in page.lines {
+    if line.keyword is :outlet | :section { continue }
+    sections = if line.keyword == :join { line.joins().map(join => join.0) } else { line.parts() }
+    for part in line.parts() {
+      if not declared.has(part) {
+        errors.add("{number}: p{part} isn't declared as a section or an outlet")
+      } else if page.lines[declared[part]].keyword == :outlet and sections.has(part) {
+        errors.add("{number}: p{part} is an outlet")
+      }
+    }
+  }
+
+  errors
+}
+
+test "errors in names agree with the model, and come before any others" (
+  choices: List<(typist.Keyword, FewParts, FewParts)>,
+  seed: u64,
+) {
+  singles = choices.map(((keyword, part, other)) => match keyword {
+    :join => Line { keyword, groups: [[part], [other]], arrows: [:right] }
+    :defect => Line { keyword, groups: [[part]], text: "crack" }
+    :outlet | :section | :cam => Line { keyword, groups: [[part]] }
+  })
+
+  var rng = random.new(seed), reported = Set<Text>()
+  page = typist.type_up(typist.shuffled_and_merged(singles, edit rng), edit rng)
+  _ = plan.resolve(notation.parse(page.text)) catch e {
+    for it in e.problems {
+      reported.add("{it.line}: {it.message.cut(',').0.lower_ascii()}")
+    }
+
+    expect Survey.from_notes(page.text) fails BadNotes { problems } and problems == e.problems
+  }
+
+  expect reported == name_errors(page)
 }
