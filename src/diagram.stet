@@ -143,16 +143,24 @@ fn Layout.draw_outlet(self, outlet: Size) -> Text {
   part = @plan.parts[outlet]
   description = if part.description.is_empty() { "" } else { ": {part.description}" }
   heading = "▲ OUTLET {part.name.text}{description}\n"
-  lines = rows.flat_map(row => @cells(row))
-  prove lines == rows.flat_map(row => row_lines(@plan, row))
+  sections = sections_in(rows)
+  flues = @draw_rows(rows)
   text = if rows.is_empty() {
     heading + "NOT INSPECTED: no section is joined to this outlet\n"
   } else {
-    "{heading}│\n{unicode.format_table(lines, [])}{@tally(sections_in(rows))}\n"
+    "{heading}│\n{flues}{@tally(sections)}\n"
   }
 
-  proof found_diagram(text, Sketch { rows, lines }, @plan, outlet)
+  proof found_diagram(text, Sketch { rows, flues }, @plan, outlet)
   text
+}
+
+fn Layout.draw_rows(self, rows: [Row]) -> Text {
+  claim is_table_of(result, rows, @plan)
+
+  lines = rows.flat_map(row => @cells(row))
+  prove lines == rows.flat_map(row => row_lines(@plan, row))
+  unicode.format_table(lines, [])
 }
 
 fn sections_in(rows: [Row]) -> List<Size> {

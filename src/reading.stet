@@ -13,8 +13,8 @@ spec fn are_diagrams(diagrams: [Text], draft: Plan) -> Bool {
     and every at, diagram in diagrams { is_diagram(diagram, draft, outlets[at]) }
 }
 
-// A diagram's rows, and their lines before the columns are padded.
-data Sketch { rows: List<Row>, lines: List<List<Text>> }
+// A diagram's rows, and the text that shows them.
+data Sketch { rows: List<Row>, flues: Text }
 
 spec fn is_diagram(text: [u8], draft: Plan, outlet: Int) -> Bool {
   any sketch: Sketch { is_drawn_from(text, sketch, draft, outlet) }
@@ -27,14 +27,18 @@ spec fn is_drawn_from(text: [u8], sketch: Sketch, draft: Plan, outlet: Int) -> B
     return text == heading_of(part) + "NOT INSPECTED: no section is joined to this outlet\n"
   }
 
-  sketch.lines == sketch.rows.flat_map(row => row_lines(draft, row))
-    and unicode.format_table(sketch.lines, []) returns _
-    and text
-      == heading_of(part)
-        + "│\n"
-        + unicode.format_table(sketch.lines, [])
-        + totals(draft, drawn_sections(sketch.rows))
-        + "\n"
+  last_line = totals(draft, drawn_sections(sketch.rows))
+  is_table_of(sketch.flues, sketch.rows, draft)
+    and text == heading_of(part) + "│\n" + sketch.flues + last_line + "\n"
+}
+
+// The proof stops at format_table, which pads the columns and has no claims.
+spec fn is_table_of(text: [u8], rows: [Row], draft: Plan) -> Bool {
+  any lines: List<List<Text>> {
+    lines == rows.flat_map(row => row_lines(draft, row))
+      and unicode.format_table(lines, []) returns _
+      and text == unicode.format_table(lines, [])
+  }
 }
 
 spec fn heading_of(outlet: plan.Part) -> [u8] {
