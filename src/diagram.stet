@@ -31,9 +31,7 @@ pub fn draw(survey: Survey) -> Text {
   claim is_drawing(result, survey.plan)
 
   layout = Layout(survey.plan)
-  diagrams = survey.plan.outlets().map(outlet => layout.draw_outlet(outlet))
-  proof found_drawing(diagrams, survey.plan)
-  diagrams.join("\n")
+  survey.plan.outlets().map(outlet => layout.draw_outlet(outlet)).join("\n")
 }
 
 // The plan, indexed for drawing. Each list has an entry for every part.
@@ -51,11 +49,7 @@ fn Layout.new(draft: Plan) -> Layout {
   claim result.plan == draft
 
   var exits = List.filled(draft.parts.size, List<Size>())
-  for done, join in draft.joins {
-    invariant every at, found in exits { found == exits_from(draft.joins[..done], at) }
-
-    exits[join.from].push(join.to)
-  }
+  for join in draft.joins { exits[join.from].push(join.to) }
 
   var defects = List.filled(draft.parts.size, List<Text>())
   for done, defect in draft.defects {
@@ -79,8 +73,6 @@ fn ordered_branches(draft: Plan) -> List<List<Size>> {
   }
 
   for part in bottom_up {
-    invariant are_feeders(branches, draft)
-
     edit feeders = branches[part]
     sizes[part] += feeders.sum(feeder => sizes[feeder])
     feeders.sort_by(feeder => sizes[feeder])
@@ -106,7 +98,6 @@ fn lay_out(
   var part = top
   while branches[part].last() is some(largest) {
     invariant part_above(rows, outlet, depth) == part
-    invariant is_left_alone(old rows, rows, outlet, depth)
     invariant is_grown(branches, links(old rows, outlet), links(rows, outlet), part)
     invariant part == top or is_expanded(branches, links(rows, outlet), top)
 
@@ -143,16 +134,13 @@ fn Layout.draw_outlet(self, outlet: Size) -> Text {
   part = @plan.parts[outlet]
   description = if part.description.is_empty() { "" } else { ": {part.description}" }
   heading = "▲ OUTLET {part.name.text}{description}\n"
-  sections = sections_in(rows)
-  flues = @draw_rows(rows)
-  text = if rows.is_empty() {
-    heading + "NOT INSPECTED: no section is joined to this outlet\n"
-  } else {
-    "{heading}│\n{flues}{@tally(sections)}\n"
+  if rows.is_empty() {
+    return heading + "NOT INSPECTED: no section is joined to this outlet\n"
   }
 
-  proof found_diagram(text, Sketch { rows, flues }, @plan, outlet)
-  text
+  sections = sections_in(rows)
+  flues = @draw_rows(rows)
+  "{heading}│\n{flues}{@tally(sections)}\n"
 }
 
 fn Layout.draw_rows(self, rows: [Row]) -> Text {

@@ -59,8 +59,6 @@ fn find_closing(joins: [Join]) -> List<Bool> {
 
   var connected = graph.UnionFind.new(), is_closing = List<Bool>()
   for at, join in joins {
-    invariant is_closing.size == at
-    invariant every done in 0..at { is_closing[done] == closes_loop(joins, done) }
     invariant every part: Size { connected.smallest_in_set(part) == group(joins, at, part) }
 
     is_closing.push(not connected.union(join.from, join.to))

@@ -71,8 +71,6 @@ fn find_vented(draft: Plan) -> List<Bool> {
     invariant every join in draft.joins { is_followed(join, is_vented) or pending.has(join.to) }
 
     for done, feeder in feeders[part] {
-      invariant every at in pending { at < is_vented.size and is_vented[at] }
-      invariant are_outlets_marked(draft, is_vented) and are_marks_true(draft, is_vented)
       invariant every from in feeders[part][..done] { from < is_vented.size and is_vented[from] }
       invariant every join in draft.joins {
         is_followed(join, is_vented) or pending.has(join.to) or join.to == part

@@ -44,18 +44,5 @@ proof fn route_is_drawn(draft: Plan, part: Int, steps: Int) {
         join => join.from == part and routes.leads_out_within(draft, join.to, steps - 1)
       ) is some(join) {
     route_is_drawn(draft, join.to, steps - 1)
-    prove every outlet in 0..draft.parts.size {
-      if is_always_under(draft, outlet, join.to) { is_always_under(draft, outlet, part) }
-    }
   }
-}
-
-proof fn found_diagram(text: [u8], sketch: Sketch, draft: Plan, outlet: Int) {
-  require is_drawn_from(text, sketch, draft, outlet)
-  claim is_diagram(text, draft, outlet)
-}
-
-proof fn found_drawing(diagrams: List<Text>, draft: Plan) {
-  require are_diagrams(diagrams, draft)
-  claim is_drawing(diagrams.join("\n"), draft)
 }

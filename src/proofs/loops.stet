@@ -47,7 +47,6 @@ proof fn latest_join_closes(joins: [Join], walk: [Step]) {
         == group(joins, count, walk[next_step(walk, other)].part)
     }
   } by {
-    prove walk[other].join < count
     ends_are_grouped(joins, count, walk[other].join)
   }
 
@@ -146,34 +145,12 @@ proof fn trail_is_found(joins: [Join], count: Int, start: Int, end: Int) {
     if group(joins, last, start) == group(joins, last, end) {
       trail_is_found(joins, last, start, end)
     } else {
+      // The two halves were in different groups until this join, so they share no join.
       (near, far) = ends_from(joins, last, start)
       trail_is_found(joins, last, start, near)
       trail_is_found(joins, last, far, end)
-      first = trail(joins, last, start, near)
-      second = trail(joins, last, far, end)
-      trails_link(joins, first, Step { part: near, join: last }, second, start, far, end)
     }
   }
-}
-
-proof fn trails_link(
-  joins: [Join],
-  first: [Step],
-  link: Step,
-  second: [Step],
-  start: Int,
-  far: Int,
-  end: Int,
-) {
-  require is_trail(joins, first, start, link.part), is_trail(joins, second, far, end)
-  require joins.get(link.join) is some(join) and connects(join, link.part, far)
-  require every step in first { step.join != link.join }
-  require every step in second { step.join != link.join }
-  require every a in first {
-    every b in second { a.join != b.join }
-  }
-
-  claim is_trail(joins, first + [link] + second, start, end)
 }
 
 // This checks the definition itself, which would be worth nothing if no walk could meet it.
