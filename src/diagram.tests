@@ -51,6 +51,22 @@ test "the largest branch carries straight on, and the others step aside" {
     """
 }
 
+fn names_down(notes: Str) -> Text {
+  sections = diagram_of(notes).lines().filter_map(line => line.cut_text("░ ").1)
+  sections.map(rest => rest.cut(' ').0).join(" ")
+}
+
+test "branches of the same size keep the order of their joins" {
+  order = each("a b c", "c b a", "b c a")
+  expect names_down("o pot\ns a b c\nj {order} > pot") == order
+}
+
+test "a branch's size counts all that's below it, and not its length or its own feeders" {
+  joins = "j pot < a b c\nj a < a1 < a2 a3 a4 a5\nj b < b1 < b2 < b3 < b4\nj c < c1 c2 c3"
+  expect names_down("o pot\ns a a1 a2 a3 a4 a5 b b1 b2 b3 b4 c c1 c2 c3\n{joins}")
+    == "c c1 c2 c3 b b1 b2 b3 b4 a a1 a2 a3 a4 a5"
+}
+
 test "each outlet has its own diagram, and wide characters keep the columns straight" {
   expect diagram_of("o east west\ns 煙突 a b\nj a > 煙突 > east\nj b > west\nc a b 煙突") == """
     ▲ OUTLET east
