@@ -36,5 +36,6 @@
 - Outlets are drawn in the order of their declarations. At a junction, side branches come smallest
   first, and the branch with the most sections carries straight on. Ties keep their joins' order.
 - A section that splits counts in the totals of each outlet that it leads to, as do those below it.
+- Any Unicode space, such as a no-break one, separates words, and a comment may start after it.
 - Notes are UTF-8, with LF or CR LF. A tab is a space, and any other control character or direction
   mark is an error, even in a comment.

@@ -86,25 +86,52 @@ wasn't. Each section leads into the nearest one above it on its line, and `├�
 
 ## What's proved, and what's tested
 
-These are proved, starting from the lines as they were read:
+The proofs start from the lines as they were read, and hold for any run that doesn't crash.
 
-- Every defect of an accepted survey is in a section that a cam line names, wherever that line is.
-- Every section of an accepted survey leads to an outlet.
-- An accepted survey's joins form no loop, whichever way their arrows point. The search for loops
-  checks each join on every run, and the proof is that no loop can pass that check.
-- Looking up the names loses no declaration, join or defect, makes none up, and moves none to
-  another section.
+Proved, of which notes are accepted:
+
+- Notes whose lines can be read are accepted exactly when all of these hold. So good notes are
+  never refused, whatever the order of their lines, and bad ones always are.
+  - They declare something, each name that they use is declared exactly once, and no outlet is
+    used as a section.
+  - Every defect is in a section that a cam line names, wherever that line is.
+  - Every section leads to an outlet.
+  - The joins form no loop, whichever way their arrows point. A repeated join counts once.
+- An accepted survey has just the declarations, descriptions, joins and defects of its notes, each
+  with the part that it named. A section counts as inspected exactly when a cam line names it.
+- A refusal has at least one error.
+
+Proved, of the drawing (src/reading.stet says how a diagram is read):
+
+- There's one diagram for each outlet, in the order of their declarations.
+- A diagram has every section that leads to its outlet, and no other, so none is left out of the
+  drawing. Following a section's line upward brings you to a part that it's joined to.
+- A section has `█` and "inspected" if the camera went through it, and otherwise `░` and
+  "NOT INSPECTED". Its description, where it splits to and all its defects are beside it.
+- The totals count the sections that are drawn, those of them that weren't inspected, and their
+  defects. They say "all inspected" only if all were.
+
+Those proofs go as far as the text in each column. The library's `unicode.format_table` then pads
+the columns, and that it changes nothing else is only tested.
+
+Proved, of the command:
+
 - Unless the notes are accepted, nothing but the help goes to standard output. Notes that are
   refused exit with 1.
+- What it writes is the whole drawing of all that it read. Accepted notes exit with 0 exactly when
+  that was written.
 
 These are only tested:
 
-- Reading each line's text, deciding which spellings are the same name, and the one line of code
-  that passes the notes from each proved stage to the next.
-- That good notes are never refused, and that errors give the right lines and sections.
-- That the diagram shows every section, join and defect in its place, and marks what wasn't
-  inspected.
+- Reading the right file, reading each line's text, and deciding which spellings are the same name.
+- That errors give the right lines and sections.
+- That no section is drawn twice under one outlet, the order of the branches, and the gap after a
+  side branch.
+- That it never crashes or hangs. Indexes, and three assumptions that end in a `panic`, are checked
+  at run time.
 
-The tests of the last two read the diagrams and errors back, and compare them with a plain model,
-for every way of joining three sections and two outlets, and for larger generated surveys with
-their lines shuffled. test/large.sh runs the built program on surveys of 200,000 sections.
+The tests type generated notes with chains, lists, commas, comments and mixed case, and check that
+they're read as they were meant. They read whole diagrams and errors back, and compare them with a
+plain model, for every way of joining three sections and two outlets, and for larger generated
+surveys with their lines shuffled. test/large.sh runs the built program on surveys of 200,000
+sections.
