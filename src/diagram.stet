@@ -134,13 +134,17 @@ fn Layout.draw_outlet(self, outlet: Size) -> Text {
   part = @plan.parts[outlet]
   description = if part.description.is_empty() { "" } else { ": {part.description}" }
   heading = "▲ OUTLET {part.name.text}{description}\n"
-  if rows.is_empty() {
-    return heading + "NOT INSPECTED: no section is joined to this outlet\n"
-  }
-
   sections = sections_in(rows)
   flues = @draw_rows(rows)
-  "{heading}│\n{flues}{@tally(sections)}\n"
+  text = if rows.is_empty() {
+    heading + "NOT INSPECTED: no section is joined to this outlet\n"
+  } else {
+    "{heading}│\n{flues}{@tally(sections)}\n"
+  }
+
+  // This names the sketch, which a fresh search doesn't find by itself.
+  proof found_diagram(text, Sketch { rows, flues }, @plan, outlet)
+  text
 }
 
 fn Layout.draw_rows(self, rows: [Row]) -> Text {

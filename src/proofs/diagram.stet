@@ -46,3 +46,8 @@ proof fn route_is_drawn(draft: Plan, part: Int, steps: Int) {
     route_is_drawn(draft, join.to, steps - 1)
   }
 }
+
+proof fn found_diagram(text: [u8], sketch: Sketch, draft: Plan, outlet: Int) {
+  require is_drawn_from(text, sketch, draft, outlet)
+  claim is_diagram(text, draft, outlet)
+}
