@@ -43,6 +43,10 @@ fn main() -> u8 {
   // Accepted notes exit with 0 exactly when their diagram was written.
   claim if Survey.from_notes returned _ { (result == 0) == io.write_stdout returned _ }
 
+  // Notes that were read are always judged, and only the help can exit with 0 and no diagram.
+  claim after io.Reader.read_all(_, _) returned _ { Survey.from_notes called }
+  claim if result == 0 { io.write_stdout returned _ or cli.report called }
+
   options = cli.read<Options>("flue") catch e { return cli.report(e) }
   input = io.reader_or_stdin(options.file?.path()).read_all() catch e {
     return io.report(exit_unreadable, "flue: {e}")
