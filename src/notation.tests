@@ -48,6 +48,11 @@ test "a name's key ignores case and how an accent was typed" {
   expect first.key == second.key and first.text == "CAF\u{c9}"
 }
 
+test "a name can start with a digit of any script" {
+  name = each("1F", "１階", "٢", "२b")
+  expect parse("s {name}").declarations.map(it => it.name.text) == [name]
+}
+
 test "a comment starts before the colon, and never cuts a defect short" {
   expect parse("# d a: crack\n\n  \n") == Notes {}
   expect parse("c a # not b: too tight").traversals.map(name => name.text) == ["a"]
