@@ -24,9 +24,9 @@ Each line starts with a keyword, or just its first letter. Lines may come in any
 | `c stack bend` | cam | The camera went through these sections. All others are not inspected. |
 | `d stack: crack at 2 m` | defect | Records a defect in each section that it names. |
 
-A name is one word that starts with a letter or a digit, and case doesn't matter. Spaces or commas
-separate names. All that follows a colon is kept as text. Before the colon, a word that begins with
-`#` starts a comment.
+A name is one word that starts with a letter or a digit of any script, and case doesn't matter.
+Spaces or commas separate names. All that follows a colon is kept as text. Before the colon, a word
+that begins with `#` starts a comment.
 
 ## An example
 

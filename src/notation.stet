@@ -149,13 +149,15 @@ fn parse_some_names(text: Str, line: Int, keyword: Keyword) -> List<Name> {
 
 fn parse_names(text: Str, line: Int) -> List<Name> {
   unicode.words(text.replace(",", " ")).map(word => {
-    if not (word.chars.first() is some(char) and (unicode.is_letter(char) or char.is_digit())) {
+    if not (word.chars.first() is some(char) and can_start_name(char)) {
       fail BadLine { message: "\"{word}\" isn't a name; a name starts with a letter or a digit" }
     }
 
     Name { text: word, key: unicode.name_key(word), line }
   })
 }
+
+fn can_start_name(char: Char) -> Bool { unicode.is_letter(char) or unicode.is_digit(char) }
 
 // Reads a chain such as "kitchen parlour > stack > north", whose arrows follow the smoke.
 fn parse_joins(text: Str, line: Int) -> List<JoinNote> {
