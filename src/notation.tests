@@ -87,6 +87,12 @@ test "each line that can't be read gets its own error" {
   ]
 }
 
+test "the error for a line that can't be read names the line's sections" {
+  line = each("c bend: too tight", "j bend > pot: 45 degrees", "s bend > pot", "j bend -> pot")
+  [error] = errors_in(line) else panic("one error")
+  expect error.contains("bend")
+}
+
 test "a join needs names on both sides of each arrow, and just one on one side" {
   chain = each("a", "a b", "a >", "> a", "a >> b", "")
   expect errors_in("j {chain}")
