@@ -202,3 +202,26 @@ test "every bad line is reported, and no good one" (choices: List<typist.Keyword
 
   expect errors_in(lines.join("\n")).filter_map(error => error.cut(':').0.to_int()) == bad
 }
+
+const stray_text: List<Text> = [":", ": x", ">", "<", " -", "x", "\r", "\u{1b}[2J", "\u{202e}"]
+
+test "whatever spoils a line, its error has all of its names, and is safe to print" (
+  keyword: typist.Keyword,
+  stray_byte: u8,
+  seed: u64,
+) {
+  var rng = random.new(seed)
+  line = any_line(keyword, edit rng)
+  typed = line.typed(edit rng).into_bytes()
+  for stray in stray_text.map(it => copy it.bytes) + [[stray_byte]] {
+    for at in 0..=typed.size {
+      // A name that's cut in two is no longer on the line, and nor is what follows a line break.
+      if (typed.get(at) is some(next) and next.is_digit()) or stray.has('\n') { continue }
+
+      for error in errors_in(concat([typed[..at], stray, typed[at..]])) {
+        expect line.parts().all(part => error.lower_ascii().contains("p{part}"))
+        expect not error.chars.any(char => char.is_unsafe_to_print())
+      }
+    }
+  }
+}
