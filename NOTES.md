@@ -24,6 +24,7 @@
 
 - Errors come in three rounds: lines that can't be read, then names, then loops, stranded sections
   and defects. A round is reported in full, by line, and the next waits until it's mended.
+- The error for a line that can't be read quotes it, with `�` for whatever isn't safe to print.
 - A loop is reported on the line that completes it. Sections that are cut off together get one
   error, at the declaration of the first one that nothing leads on from, or else of the first one.
 - Outlets and sections share their names, and each is declared exactly once. The diagram and the

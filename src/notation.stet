@@ -3,6 +3,7 @@
 //     KEYWORD NAMES [: TEXT]
 //
 // Nothing here looks a name up, so a line may mention a name that's declared further down.
+import printf
 import unicode
 import ./problems { BadNotes, Problem }
 
@@ -33,6 +34,7 @@ table Keyword | letter: Str {
   defect      | "d"
 }
 
+// Says only what's wrong, since `parse` quotes the line.
 type BadLine { message: Text }
 
 const arrows = ascii_set("<>")
@@ -44,12 +46,18 @@ pub fn parse(input: [u8]) -> Notes {
   for index, bytes in (input.strip_prefix(byte_order_mark) else input).split('\n').list() {
     line = index + 1
     notes.add_line(bytes.strip_suffix("\r") else bytes, line) catch BadLine { message } {
-      problems.push(Problem { line, message })
+      problems.push(Problem { line, message: "can't read {quoted(bytes)}: {message}" })
     }
   }
 
   if not problems.is_empty() { fail BadNotes(problems) }
   notes
+}
+
+// The line may have been refused because it isn't safe to print.
+fn quoted(bytes: [u8]) -> Text {
+  text = unicode.trim(bytes.utf8_lossy()).replace("\t", " ")
+  "\"{printf.replace_control_chars(text)}\""
 }
 
 fn Notes.add_line(edit self, bytes: [u8], line: Int) {
@@ -75,7 +83,7 @@ fn Notes.add_line(edit self, bytes: [u8], line: Int) {
     :defect => {
       if text.is_empty() {
         fail BadLine {
-          message: "\"{head}\" needs a colon and then the defect, as in \"d stack: crack at 2 m\"",
+          message: "this line needs a colon and then the defect, as in \"d stack: crack at 2 m\"",
         }
       }
 
@@ -164,10 +172,7 @@ fn parse_joins(text: Str, line: Int) -> List<JoinNote> {
   directions = text.bytes.filter(byte => arrows.has(byte))
   groups = text.split_in(arrows).map(group => parse_names(group, line))
   if directions.is_empty() or groups.any(group => group.is_empty()) {
-    fail BadLine {
-      message: "\"{unicode.trim(text)}\" isn't a join; put > or < between names, "
-        + "as in \"j hearth > stack\"",
-    }
+    fail BadLine { message: "a join needs > or < between names, as in \"j hearth > stack\"" }
   }
 
   var joins = List<JoinNote>()
@@ -175,7 +180,7 @@ fn parse_joins(text: Str, line: Int) -> List<JoinNote> {
     (sources, targets) = if direction == '>' { (at, at + 1) } else { (at + 1, at) }
     if groups[sources].size > 1 and groups[targets].size > 1 {
       fail BadLine {
-        message: "\"{unicode.trim(text)}\" has several names on both sides of an arrow; "
+        message: "an arrow has several names on both sides; "
           + "declare the place where they meet as a section",
       }
     }

@@ -76,14 +76,16 @@ test "a file from another editor reads the same" {
 test "each line that can't be read gets its own error" {
   lines = ["x a", "s", "s -a", "c a > b", "c a: all of it", "s ok", ": crack", "d a crack"]
   expect errors_in(lines.join("\n")) == [
-    `1: "x" isn't a keyword; start the line with o, s, j, c or d `
+    `1: can't read "x a": "x" isn't a keyword; start the line with o, s, j, c or d `
       + "(outlet, section, join, cam or defect)",
-    `2: "section" needs a name after it`,
-    `3: "-a" isn't a name; a name starts with a letter or a digit`,
-    `4: only a join line can have arrows, as in "j hearth > stack"`,
-    "5: a cam line takes no text after a colon; start a comment with #",
-    "7: this line needs a keyword and a name before its colon",
-    `8: "d a crack" needs a colon and then the defect, as in "d stack: crack at 2 m"`,
+    `2: can't read "s": "section" needs a name after it`,
+    `3: can't read "s -a": "-a" isn't a name; a name starts with a letter or a digit`,
+    `4: can't read "c a > b": only a join line can have arrows, as in "j hearth > stack"`,
+    `5: can't read "c a: all of it": `
+      + "a cam line takes no text after a colon; start a comment with #",
+    `7: can't read ": crack": this line needs a keyword and a name before its colon`,
+    `8: can't read "d a crack": `
+      + `this line needs a colon and then the defect, as in "d stack: crack at 2 m"`,
   ]
 }
 
@@ -94,19 +96,21 @@ test "the error for a line that can't be read names the line's sections" {
 }
 
 test "a join needs names on both sides of each arrow, and just one on one side" {
-  chain = each("a", "a b", "a >", "> a", "a >> b", "")
-  expect errors_in("j {chain}")
-    == ["1: \"{chain}\" isn't a join; put > or < between names, as in \"j hearth > stack\""]
+  line = each("j a", "j a b", "j a >", "j > a", "j a >> b", "j")
+  expect errors_in(line)
+    == ["1: can't read \"{line}\": a join needs > or < between names, as in \"j hearth > stack\""]
   expect errors_in("j a b > c d") == [
-    `1: "a b > c d" has several names on both sides of an arrow; `
+    `1: can't read "j a b > c d": an arrow has several names on both sides; `
       + "declare the place where they meet as a section",
   ]
 }
 
 test "bytes that aren't printable text are refused, even in a comment" {
-  expect errors_in([0xff]) == ["1: this line isn't UTF-8 text"]
-  expect errors_in("s a: \u{1b}[2J") == ["1: this line has a control character, U+001B"]
-  expect errors_in("# old Mac\rd a: crack") == ["1: this line has a control character, U+000D"]
+  expect errors_in([0xff]) == [`1: can't read "�": this line isn't UTF-8 text`]
+  expect errors_in("\ts\ta: \u{1b}[2J\r\n")
+    == [`1: can't read "s a: �[2J": this line has a control character, U+001B`]
+  expect errors_in("# old Mac\rd a: crack")
+    == [`1: can't read "# old Mac�d a: crack": this line has a control character, U+000D`]
 }
 
 test "damaged notes are read or refused, and never hang" (changes: [(u8, u8)]) {
