@@ -69,3 +69,13 @@ test "loops, stranded sections and unseen defects are all reported at once" {
     "6: the joins on this line form a loop: d > c > d",
   ]
 }
+
+test "a long flue whose every section is also joined to the outlet doesn't flood me with errors" {
+  var notes = "o s0\n"
+  for at in 1..=1000 { notes += "s s{at}\nj s{at} > s{at - 1}\n" }
+  for at in 2..=1000 { notes += "j s{at} > s0\n" }
+
+  errors = errors_in(notes)
+  expect errors.size == 999
+  expect errors.sum(error => error.size) < 20 * notes.size
+}
