@@ -303,6 +303,33 @@ test "houses with several mistakes agree with the model" (steps: List<Step>, see
   expect_agreement(house, seed)
 }
 
+// How far up the list of parts a join may go. A short reach makes long flues.
+table Reach | parts: Int {
+  next      | 1
+  near      | 4
+  far       | 100
+  anywhere  | 1000
+}
+
+test "however the joins are tangled, the errors grow no faster than the notes" (
+  flue_reach: Reach,
+  extra_reach: Reach,
+  has_outlet: Bool,
+  seed: u64,
+) {
+  var rng = random.new(seed), notes = if has_outlet { "o p0\n" } else { "s p0\n" }
+  for part in 1..=1000 {
+    notes += "s p{part}\nj p{part} > p{rng.between(max(part - flue_reach.parts, 0), part - 1)}\n"
+  }
+
+  for part in 1..=1000 {
+    notes += "j p{part} > p{rng.between(max(part - extra_reach.parts, 0), part)}\nd p{part}: crack\n"
+  }
+
+  expect Survey.from_notes(notes) fails BadNotes { problems }
+    and problems.sum(problem => problem.message.size) < 10 * notes.size
+}
+
 // With only four names, lines often repeat one, leave one undeclared or misuse an outlet.
 type FewParts = Int where 0 <= it <= 3
 
