@@ -25,8 +25,10 @@
 - Errors come in three rounds: lines that can't be read, then names, then loops, stranded sections
   and defects. A round is reported in full, by line, and the next waits until it's mended.
 - The error for a line that can't be read quotes it, with `�` for whatever isn't safe to print.
-- A loop is reported on the line that completes it. Sections that are cut off together get one
-  error, at the declaration of the first one that nothing leads on from, or else of the first one.
+- A loop is reported on the line that completes it. Once its error has repeated 20 joins that
+  earlier errors list, the rest of the loop is left out, and marked with `…`.
+- Sections that are cut off together get one error, at the declaration of the first one that nothing
+  leads on from, or else of the first one.
 - Outlets and sections share their names, and each is declared exactly once. The diagram and the
   last round of errors spell a name as it was declared.
 - Repeating a join or a cam mention changes nothing. A repeated defect is shown twice.

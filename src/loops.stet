@@ -39,12 +39,13 @@ pub fn closed_loops(draft: Plan) -> List<Problem> {
 
   is_closing = find_closing(draft.joins)
   forest = spanning_forest(draft, is_closing)
-  var problems = List<Problem>()
+  var problems = List<Problem>(), listed = Set<Join>()
   for at, join in draft.joins {
     invariant problems.is_empty() == every done in 0..at { not is_closing[done] }
 
     if is_closing[at] {
-      problems.push(Problem { line: join.line, message: describe_loop(draft, forest, join) })
+      message = describe_loop(draft, trace_loop(draft, forest, join, edit listed))
+      problems.push(Problem { line: join.line, message })
     }
   }
 
@@ -103,33 +104,59 @@ fn other_end(join: Join, part: Size) -> Size {
   if join.from == part { join.to } else { join.from }
 }
 
+// A run of joins, each of which leads on from the one before, whichever way its arrow points.
+data Stretch { start: Size, joins: List<Join> }
+
 // Spells the loop out in the notation, as in "a > b < c < a", and lists the lines that it's on.
-fn describe_loop(draft: Plan, forest: [Place], closing: Join) -> Text {
-  joins = [closing] + path(draft, forest, closing.to, closing.from)
-  var part = closing.from, chain = copy draft.parts[closing.from].name.text
-  for join in joins {
+fn describe_loop(draft: Plan, stretches: [Stretch]) -> Text {
+  joins = stretches.flat_map(stretch => stretch.joins)
+  lines = Set.of(joins.map(join => join.line)).keys().sorted().map(line => "{line}")
+  place = if lines.size == 1 { "this line" } else { "lines {lines.join(", ")}" }
+  verb = if stretches.size == 1 { "form" } else { "are part of" }
+  chain = stretches.map(stretch => spell_out(draft, stretch)).join(" … ")
+  "the joins on {place} {verb} a loop: {chain}"
+}
+
+fn spell_out(draft: Plan, stretch: Stretch) -> Text {
+  var part = stretch.start, chain = copy draft.parts[stretch.start].name.text
+  for join in stretch.joins {
     arrow = if join.from == part { ">" } else { "<" }
     part = other_end(join, part)
     chain += " {arrow} {draft.parts[part].name.text}"
   }
 
-  lines = Set.of(joins.map(join => join.line)).keys().sorted().map(line => "{line}")
-  place = if lines.size == 1 { "this line" } else { "lines {lines.join(", ")}" }
-  "the joins on {place} form a loop: {chain}"
+  chain
 }
 
-// Returns the joins between two parts of one tree, by climbing from both until they meet.
-fn path(draft: Plan, forest: [Place], start: Size, end: Size) -> List<Join> {
-  var near = start, far = end, near_joins = List<Join>(), far_joins = List<Join>()
-  while near != far {
-    if forest[near].depth >= forest[far].depth {
-      near_joins.push(climb(draft, forest, edit near))
-    } else {
-      far_joins.push(climb(draft, forest, edit far))
-    }
+// Many loops can share one long flue, and listing all of it for each would take quadratic space.
+// A loop in a real building is shorter than this.
+const max_repeated_joins = 20
+
+// Climbs from both ends of the closing join until they meet, and returns the loop as one stretch.
+// If that would repeat too many of the joins that are already listed, it returns the two ends.
+fn trace_loop(
+  draft: Plan,
+  forest: [Place],
+  closing: Join,
+  edit listed: Set<Join>,
+) -> List<Stretch> {
+  var near = closing.to, far = closing.from, repeats = 0
+  var near_joins: List<Join> = [closing], far_joins = List<Join>()
+  while near != far and repeats < max_repeated_joins {
+    is_near_deeper = forest[near].depth >= forest[far].depth
+    edit end = if is_near_deeper { near } else { far }
+    edit joins = if is_near_deeper { near_joins } else { far_joins }
+    join = climb(draft, forest, edit end)
+    joins.push(join)
+    if not listed.add(join) { repeats += 1 }
   }
 
-  near_joins + far_joins.reversed()
+  far_joins.reverse()
+  if near == far {
+    return [Stretch { start: closing.from, joins: near_joins + far_joins }]
+  }
+
+  [Stretch { start: closing.from, joins: near_joins }, Stretch { start: far, joins: far_joins }]
 }
 
 fn climb(draft: Plan, forest: [Place], edit part: Size) -> Join {

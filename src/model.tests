@@ -166,17 +166,31 @@ fn parts_named_in(text: Str) -> List<Int> {
   text.split_in(ascii_set(" ,:")).filter_map(word => (try word.strip_prefix("p")).to_int())
 }
 
-// The loop in the message has to be made of the house's joins. The message lists the line where
-// each was first typed, and is reported on the last of those.
-fn expect_real_loop(house: House, page: Page, problem: Problem) {
-  (place, some(chain)) = problem.message.cut(':') else panic("the loop comes after a colon")
+fn joins_spelled_in(chain: Str) -> List<(Int, Int)> {
   stops = parts_named_in(chain)
   arrows = chain.words().filter(word => word == ">" or word == "<")
-  joins = List.filled_by(arrows.size, at => if arrows[at] == ">" {
+  List.filled_by(arrows.size, at => if arrows[at] == ">" {
     (stops[at], stops[at + 1])
   } else {
     (stops[at + 1], stops[at])
   })
+}
+
+// The loop in the message has to be made of the house's joins. The message lists the line where
+// each was first typed, and is reported on the last of those. It may have one gap, but only once
+// it has repeated 20 joins that were `shown` by earlier errors.
+fn expect_real_loop(house: House, page: Page, problem: Problem, edit shown: Set<(Int, Int)>) {
+  (place, some(chain)) = problem.message.cut(':') else panic("the loop comes after a colon")
+  stops = parts_named_in(chain)
+  stretches = chain.split_text("…").map(stretch => joins_spelled_in(stretch))
+  joins = stretches.flat_map(stretch => stretch)
+  repeats = joins.count(join => shown.has(join))
+  shown.extend(joins)
+  if place.ends_with("form a loop") {
+    expect stretches.size == 1 and repeats <= 20
+  } else {
+    expect stretches.size == 2 and repeats == 20
+  }
 
   expect stops.first() == stops.last() and Set.of(joins).size == joins.size
   expect joins.all(join => house.joins.has(join))
@@ -192,12 +206,11 @@ fn expect_real_loop(house: House, page: Page, problem: Problem) {
 fn expect_right_errors(house: House, page: Page, problems: [Problem]) {
   expect problems.map(problem => problem.line).is_sorted()
 
-  var stranded = List<Int>(), unseen = List<Int>(), has_loop = false
+  var stranded = List<Int>(), unseen = List<Int>(), looped = Set<(Int, Int)>()
   for problem in problems {
     line = page.lines[problem.line]
-    if problem.message.contains("form a loop") {
-      has_loop = true
-      expect_real_loop(house, page, problem)
+    if problem.message.contains("a loop:") {
+      expect_real_loop(house, page, problem, edit looped)
     } else if problem.message.contains("to no outlet") {
       group = parts_named_in(problem.message.cut(':').0)
       expect line.keyword == :section and group.any(section => line.parts().has(section))
@@ -210,7 +223,7 @@ fn expect_right_errors(house: House, page: Page, problems: [Problem]) {
   }
 
   vented = house.leading_to([0, 1])
-  expect has_loop == house.has_loop()
+  expect looped.is_empty() == not house.has_loop()
   expect stranded.sorted() == house.sections().filter(section => not vented.has(section))
   expect unseen.sorted()
     == house.defects.filter(section => not house.traversed.has(section)).sorted()
@@ -300,6 +313,13 @@ test "larger houses agree with the model after each step, in any order of lines"
 test "houses with several mistakes agree with the model" (steps: List<Step>, seed: u64) {
   var house = House { part_count: 3, joins: Set.of([(2, 0)]) }
   for step in steps { house.apply(step) }
+  expect_agreement(house, seed)
+}
+
+test "long loops that overlap agree with the model" (seed: u64) {
+  var rng = random.new(seed), house = House { part_count: 62 }
+  for section in house.sections() { house.joins.add((section, section - 1)) }
+  for _ in 0..5 { house.joins.add((rng.between(2, 61), rng.between(1, 61))) }
   expect_agreement(house, seed)
 }
 

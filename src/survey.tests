@@ -70,6 +70,16 @@ test "loops, stranded sections and unseen defects are all reported at once" {
   ]
 }
 
+test "a long loop is spelled out once, and one that shares its joins is cut short" {
+  names = List.filled_by(30, at => "s{at}")
+  chain = names.join(" > ")
+  expect errors_in("o pot\ns {names.join(" ")}\nj {chain} > pot\nj s29 > s0\nj s0 > pot") == [
+    "4: the joins on lines 3, 4 form a loop: s29 > {chain}",
+    "5: the joins on lines 3, 5 are part of a loop: "
+      + "s0 > pot … {names[..=20].reversed().join(" < ")}",
+  ]
+}
+
 test "a long flue whose every section is also joined to the outlet doesn't flood me with errors" {
   var notes = "o s0\n"
   for at in 1..=1000 { notes += "s s{at}\nj s{at} > s{at - 1}\n" }

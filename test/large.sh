@@ -37,6 +37,12 @@ echo "j s1 > s$count" >> notes
 expect_refused '1 error'
 test "$(head -n 1 err | tr -cd '>' | wc -c)" -eq $count
 
+# Each section of the long flue is also joined to the outlet, so the loops overlap.
+write_notes 'i - 1'
+awk -v count=$count 'BEGIN { for (i = 2; i <= count; i++) printf "j s%d > s0\n", i }' >> notes
+expect_refused '199,999 errors'
+test "$(wc -c < err)" -lt 100000000
+
 # Each section is joined only to itself, so it's both a loop and stranded.
 write_notes 'i'
 expect_refused '400,000 errors'
