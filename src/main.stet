@@ -40,6 +40,11 @@ fn main() -> u8 {
 
   claim io.write_stdout.calls.size <= 1
 
+  // Nothing is read and then thrown away, since there's just that one read.
+  claim io.Reader.read_all.calls.size <= 1
+  claim never uses Stdin except [io.reader_or_stdin, io.Reader.read_all]
+  claim never uses files except [io.reader_or_stdin, io.Reader.read_all]
+
   // Accepted notes exit with 0 exactly when their diagram was written.
   claim if Survey.from_notes returned _ { (result == 0) == io.write_stdout returned _ }
 
