@@ -81,6 +81,19 @@ fn House.leading_to(self, goals: [Int]) -> Set<Int> {
   found
 }
 
+// The sections that lead to no outlet and are joined to this one, directly or through each other.
+fn House.cut_off_with(self, section: Int) -> List<Int> {
+  vented = @leading_to([0, 1])
+  var group = Set.of([section])
+  for _ in 0..@part_count {
+    for (from, to) in @joins {
+      if not vented.has(from) and (group.has(from) or group.has(to)) { group.extend([from, to]) }
+    }
+  }
+
+  group.keys()
+}
+
 // Cuts off loose ends until there are none. Only a loop can survive that.
 fn House.has_loop(self) -> Bool {
   var left = @joins.keys()
@@ -203,6 +216,19 @@ fn expect_real_loop(house: House, page: Page, problem: Problem, edit shown: Set<
   expect Set.of(first_lines) == Set.of(if listed.is_empty() { [problem.line] } else { listed })
 }
 
+// The error names one whole group and then its dead ends, each in the order of their declarations.
+fn expect_real_group(house: House, page: Page, problem: Problem) {
+  (named, reason) = problem.message.cut(':')
+  members = house.cut_off_with(parts_named_in(named)[0])
+  declarations = page.lines.values().filter(line => line.keyword == :section)
+  group = declarations.flat_map(line => line.parts()).filter(part => members.has(part))
+  dead_ends = group.filter(part => not house.joins.keys().any(join => join.0 == part))
+
+  expect parts_named_in(named) == group and parts_named_in(reason else "") == dead_ends
+  expect page.lines[problem.line].keyword == :section
+  expect page.lines[problem.line].parts().has(dead_ends.first() else group[0])
+}
+
 fn expect_right_errors(house: House, page: Page, problems: [Problem]) {
   expect problems.map(problem => problem.line).is_sorted()
 
@@ -212,9 +238,8 @@ fn expect_right_errors(house: House, page: Page, problems: [Problem]) {
     if problem.message.contains("a loop:") {
       expect_real_loop(house, page, problem, edit looped)
     } else if problem.message.contains("to no outlet") {
-      group = parts_named_in(problem.message.cut(':').0)
-      expect line.keyword == :section and group.any(section => line.parts().has(section))
-      stranded.extend(group)
+      expect_real_group(house, page, problem)
+      stranded.extend(parts_named_in(problem.message.cut(':').0))
     } else {
       [section] = parts_named_in(problem.message) else panic("a defect is in one section")
       expect line.keyword == :defect and line.parts().has(section)
