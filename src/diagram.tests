@@ -109,3 +109,16 @@ test "an outlet with no sections doesn't pass for a sound flue" {
   expect diagram_of("o pot: capped")
     == "▲ OUTLET pot: capped\nNOT INSPECTED: no section is joined to this outlet\n"
 }
+
+// The proofs stop at format_table, which replaces or drops some characters.
+test "every character that the notes may have is drawn as it was typed" {
+  plane = each(0..=16)
+  chars = List
+    .filled_by(0x10000, at => at + plane * 0x10000)
+    .filter_map(code => Char.of(u32(code)))
+    .filter(char => not char.is_unsafe_to_print())
+  text = "x{chars.map(char => "{char}").join("")}x"
+  drawn = diagram_of("o pot\ns a: {text}\nj a > pot\nc a\nd a: {text}").lines()
+  expect drawn[2].strip_suffix(text) == "█ a  inspected   "
+  expect drawn[3].strip_suffix(text) == "█      ✗ DEFECT  "
+}
