@@ -9,6 +9,19 @@
   connections do form a ring, and a branching diagram can't show it. So it's refused.
 - **Can an outlet have a defect?** The spec says that a defect names a section, so no. To record a
   cracked pot, declare the pot as a section below its outlet.
+- **Should `#2` start a comment?** It does, so `c flue #2` marks `flue` as inspected even if
+  `flue#2` was meant, and `o pot #1: clay` loses its description, with no error. The alternative is
+  to refuse a `#` after a name unless a space follows it.
+- **Should invisible characters be refused?** A zero-width space is kept like any other character,
+  so two names can look the same, and a defect's text can look blank. A byte order mark is only
+  skipped at the start of the notes. Some scripts need zero-width joiners, so refusing them all
+  would refuse good names.
+- **Are `ışık` and `IŞIK` one name?** Case follows Unicode's default rules, and not Turkish ones, so
+  they aren't, while `Maße` and `MASSE` are. The alternative is to treat `ı`, `i`, `İ` and `I` alike.
+- **Should names or splits have a limit?** The spec gives none. Each line of a diagram is padded to
+  its longest name, and a section that splits lists all its exits under each outlet. So a name of
+  thousands of letters, or a split into thousands of outlets, makes a drawing far larger than its
+  notes.
 
 ## Rules that must always hold
 

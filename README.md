@@ -112,19 +112,21 @@ Proved, of the drawing (src/reading.stet says how a diagram is read):
   defects. They say "all inspected" only if all were.
 
 Those proofs go as far as the text in each column. The library's `unicode.format_table` then pads
-the columns, and that it changes nothing else is only tested.
+the columns. That it changes nothing else is only tested, on every character that notes may have.
 
 Proved, of the command:
 
 - Unless the notes are accepted, nothing but the help goes to standard output. Notes that are
   refused exit with 1.
-- What it writes is the whole drawing of all that it read. Accepted notes exit with 0 exactly when
-  that was written.
+- It reads at most once, and what it writes is the whole drawing of all that it read. Accepted notes
+  exit with 0 exactly when that was written.
 
 These are only tested:
 
 - Reading the right file, reading each line's text, and deciding which spellings are the same name.
-- That errors give the right lines and sections.
+- The help, and exiting with 2 for a wrong command line or an unreadable file.
+- That errors are printed, give the right lines and sections, and stay in proportion to the notes
+  however many loops there are.
 - That no section is drawn twice under one outlet, the order of the branches, and the gap after a
   side branch.
 - That it never crashes or hangs. Indexes, and three assumptions that end in a `panic`, are checked

@@ -27,7 +27,8 @@ type Item =
 const passing_flue = "│  "
 
 pub fn draw(survey: Survey) -> Text {
-  // It has a true diagram for each outlet, and nothing else.
+  // It has a diagram for each outlet, with every join below it and no other. This would allow a
+  // branch to be drawn twice, which only the tests rule out.
   claim is_drawing(result, survey.plan)
 
   layout = Layout(survey.plan)
