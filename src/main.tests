@@ -39,6 +39,45 @@ test "bad notes give errors with their lines, and no diagram" with scenarios {
   })
 }
 
+test "a numbered name that reads as a comment is refused, with both cures" with scenarios {
+  (input, number, line, word) = each(
+    ("o pot\ns flue flue#2\nj flue#2 > flue > pot\nc flue #2\n", 4, "c flue #2", "#2"),
+    ("o pot #1: clay\ns flue\nj flue > pot\nc flue\n", 1, "o pot #1: clay", "#1"),
+    ("o pot\ns flue\nj flue > pot #rear\nc flue\n", 3, "j flue > pot #rear", "#rear"),
+  )
+  stderr = "stdin:{number}: can't read \"{line}\": \"{word}\" isn't a name or a comment; "
+    + "close up the name, as in \"flue#2\", or put a space after the #\n"
+    + "flue: 1 error, so no diagram was drawn\n"
+  with_tool(() => {
+    expect run_command("", input: input) == CommandResult { exit_code: 1, stderr }
+  })
+}
+
+test "a # can start a comment, or be in a name, a comment or a defect" with scenarios {
+  input = """
+    #14 Mill Lane
+      ##c flue
+    o pot # see #1: clay
+    s flue flue#2 #
+    j flue#2 > flue > pot #\tchecked
+    c flue#2 # flue
+    d flue#2: brick #3 is loose
+
+    """
+  stdout = """
+    ▲ OUTLET pot
+    │
+    ░ flue    NOT INSPECTED
+    █ flue#2  inspected
+    █           ✗ DEFECT     brick #3 is loose
+    2 sections, 1 NOT INSPECTED, 1 defect recorded
+
+    """
+  with_tool(() => {
+    expect run_command("", input: input) == CommandResult { stdout }
+  })
+}
+
 test "a missing file or a wrong command line exits with 2" with scenarios {
   with_tool(() => {
     expect run_command("x")
