@@ -229,3 +229,45 @@ test "whatever spoils a line, its error has all of its names, and is safe to pri
     }
   }
 }
+
+// Every text that's made of at most `count` of the pieces.
+fn all_texts(pieces: [Text], count: Int) -> List<Text> {
+  var texts: List<Text> = [""]
+  for _ in 0..count {
+    texts = texts.flat_map(text => pieces.map(piece => text + piece))
+    texts.push("")
+  }
+
+  texts
+}
+
+test "only a # that stands alone can hide any of a line that has names" {
+  start = each("o a", "s a", "j a > b", "c a", "d a")
+  for rest in all_texts([" ", "\u{3000}", "#", "2", ":", ","], 5) {
+    notes = parse(start + rest) catch _ { continue }
+    words = unicode.words(start + rest)
+    meant = words[..words.find("#") else words.size].join(" ")
+    expect facts_read(notes).join(" ").count("2") >= meant.count("2")
+  }
+}
+
+const all_spaces: List<Char> = List
+  .filled_by(0x10000, code => code)
+  .filter_map(code => Char.of(u32(code)))
+  .filter(char => char == '\t' or (char.is_space() and not char.is_unsafe_to_print()))
+
+test "a word that begins with # is a comment only before a space, or first on its line" (
+  next: Char,
+) {
+  start = each("o a", "s a", "j a > b", "c a", "d a")
+  if next.is_space() or next.is_unsafe_to_print() { return }
+
+  for space in all_spaces {
+    for word in ["#{next}", "##", "#:", "#, b", "#2 # why", "#2: crack"] {
+      [error] = errors_in("{start}{space}{word}") else panic("one error")
+      expect error.contains("close up the name") and error.contains("put a space after the #")
+      expect parse("{word}\n{space}{space}{word}") == Notes {}
+      expect parse("c a{space}#{space}{word}\nc b{space}#\r\n") == parse("c a\nc b")
+    }
+  }
+}
