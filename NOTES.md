@@ -9,9 +9,6 @@
   connections do form a ring, and a branching diagram can't show it. So it's refused.
 - **Can an outlet have a defect?** The spec says that a defect names a section, so no. To record a
   cracked pot, declare the pot as a section below its outlet.
-- **Should `#2` start a comment?** It does, so `c flue #2` marks `flue` as inspected even if
-  `flue#2` was meant, and `o pot #1: clay` loses its description, with no error. The alternative is
-  to refuse a `#` after a name unless a space follows it.
 - **Should invisible characters be refused?** A zero-width space is kept like any other character,
   so two names can look the same, and a defect's text can look blank. A byte order mark is only
   skipped at the start of the notes. Some scripts need zero-width joiners, so refusing them all
@@ -32,6 +29,7 @@
 5. The diagram shows what I wrote: every section, join and defect is in its place, and a section
    that wasn't inspected never looks as if it was.
 6. Good notes are never refused, whatever order I typed their lines in.
+7. A word such as `#2` among my names never silently hides itself or the rest of its line.
 
 ## Other rules that a user would notice
 
@@ -52,6 +50,7 @@
 - Outlets are drawn in the order of their declarations. At a junction, side branches come smallest
   first, and the branch with the most sections carries straight on. Ties keep their joins' order.
 - A section that splits counts in the totals of each outlet that it leads to, as do those below it.
-- Any Unicode space, such as a no-break one, separates words, and a comment may start after it.
+- Any Unicode space, such as a no-break one, separates words, and may stand on either side of the
+  `#` that starts a comment. A `#` straight after a comma or an arrow is refused, as a bad name.
 - Notes are UTF-8, with LF or CR LF. A tab is a space, and any other control character or direction
   mark is an error, even in a comment.

@@ -25,8 +25,12 @@ Each line starts with a keyword, or just its first letter. Lines may come in any
 | `d stack: crack at 2 m` | defect | Records a defect in each section that it names. |
 
 A name is one word that starts with a letter or a digit of any script, and case doesn't matter.
-Spaces or commas separate names. All that follows a colon is kept as text. Before the colon, a word
-that begins with `#` starts a comment.
+Spaces or commas separate names. All that follows a colon is kept as text.
+
+A line that begins with `#`, after any spaces, is a comment. Further along, and before the colon, a
+`#` that begins a word starts a comment only if a space or the end of the line comes next. Any other
+such word is refused, as in `c flue #2`: close up the name, as `flue#2`, or put a space after the
+`#`. But `c flue # 2` still has a comment, so it marks `flue` as inspected, with no error.
 
 ## An example
 

@@ -14,7 +14,8 @@ import ./survey { Survey }
 //   c stack                   says where the camera went
 //   d stack: crack at 2 m     records a defect, where the camera went
 //
-// Before a line's colon, a word that begins with # starts a comment.
+// A line that begins with # is a comment. Further along, and before the colon, a # starts a comment
+// only as a word by itself. So "c flue #2" is refused, while "c flue # 2" means "c flue".
 data Options { file: cli.FileOrDash? }
 
 Options is cli.Cli { file as "FILE" }

@@ -88,7 +88,9 @@ test "a missing file or a wrong command line exits with 2" with scenarios {
 
 test "the help gives the notation" with scenarios {
   with_tool(() => {
-    expect run_command("--help").stdout.contains("j hearth > stack > north")
+    help = run_command("--help").stdout
+    expect help.contains("j hearth > stack > north")
+    expect help.contains(`"c flue #2" is refused`)
   })
 }
 

@@ -62,7 +62,15 @@ fn quoted(bytes: [u8]) -> Text {
 
 fn Notes.add_line(edit self, bytes: [u8], line: Int) {
   (head, text) = split_line(printable_text(bytes))
-  first_word = unicode.words(head).first() else {
+  words = unicode.words(head)
+  if words.first_where(word => word.starts_with("#")) is some(word) {
+    fail BadLine {
+      message: "\"{word}\" isn't a name or a comment; "
+        + "close up the name, as in \"flue#2\", or put a space after the #",
+    }
+  }
+
+  first_word = words.first() else {
     if text.is_empty() { return }
     fail BadLine { message: "this line needs a keyword and a name before its colon" }
   }
@@ -113,21 +121,26 @@ fn printable_text(bytes: [u8]) -> Text {
   text
 }
 
-// Returns what's before and after the colon. A # starts a comment only before the colon, so that
-// "d stack: brick #3 is loose" keeps all of its text, and only at the start of a word, so that
-// "c flue#2" can't be read as "c flue".
+// Returns what's before and after the colon, without any comment.
 fn split_line(line: Str) -> (Text, Text) {
-  (before_colon, after_colon) = line.cut(':')
-  if comment_start(before_colon) is some(at) { return (unicode.trim(before_colon[..at]), "") }
+  (before_colon, after_colon) = line[..comment_start(line) else line.size].cut(':')
   (unicode.trim(before_colon), unicode.trim(after_colon else ""))
 }
 
-// A word begins after any kind of space, as it does where names are read.
-fn comment_start(head: Str) -> Size? {
-  var is_word_start = true
-  for (at, char) in unicode.char_indices(head) {
-    if char == '#' and is_word_start { return at }
+// A # starts a comment only before the colon, so that "d stack: brick #3 is loose" keeps all of its
+// text. Unless it's first on its line, it has to be a word by itself, so that neither "c flue#2"
+// nor "c flue #2" can be read as "c flue".
+fn comment_start(line: Str) -> Size? {
+  var is_line_start = true, is_word_start = true
+  for (at, char) in unicode.char_indices(line) {
+    if char == ':' { break }
+    if char == '#' and is_word_start {
+      is_word_end = line[at + 1..].chars.first()?.is_space() else true
+      if is_line_start or is_word_end { return at }
+    }
+
     is_word_start = char.is_space()
+    is_line_start = is_line_start and is_word_start
   }
 
   none

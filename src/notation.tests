@@ -66,7 +66,7 @@ test "a comment can start after any kind of space" {
 }
 
 test "a # inside a name is part of the name" {
-  expect parse("c flue#2 #3").traversals.map(name => name.text) == ["flue#2"]
+  expect parse("c flue#2 # 3").traversals.map(name => name.text) == ["flue#2"]
 }
 
 test "a file from another editor reads the same" {

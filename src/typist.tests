@@ -75,7 +75,8 @@ fn pick(edit rng: Rng, choices: [Text]) -> Text { choices[rng.below(choices.size
 
 // The last two are a no-break space and an ideographic one.
 const spaces: List<Text> = [" ", " ", "   ", "\t", "\u{a0}", "\u{3000}"]
-const comments: List<Text> = ["#", "# c p2 p3", "#p2", "# d p2: crack", "# > p0 # again"]
+const comments: List<Text> = ["#", "# c p2 p3", "#\u{a0}#p2", "# d p2: crack", "# > p0 # again"]
+const comment_lines: List<Text> = comments + ["#p2", "##c p2", "#: p2"]
 
 fn space(edit rng: Rng) -> Text { pick(edit rng, spaces) }
 
@@ -125,7 +126,9 @@ pub fn type_up(lines: [Line], edit rng: Rng) -> Page {
   var typed = List<Text>(), numbered = Map<Int, Line>()
   for line in lines {
     while rng.chance(0.2) {
-      typed.push(padding(edit rng) + if rng.chance(0.5) { pick(edit rng, comments) } else { "" })
+      typed.push(
+        padding(edit rng) + if rng.chance(0.5) { pick(edit rng, comment_lines) } else { "" }
+      )
     }
 
     typed.push(line.typed(edit rng))
