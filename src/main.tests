@@ -78,6 +78,54 @@ test "a # can start a comment, or be in a name, a comment or a defect" with scen
   })
 }
 
+test "a name with an invisible character is refused, with its code" with scenarios {
+  has = "a keyword or a name has an invisible character"
+  twins = "o pot\ns flue flue\u{200b}\nj flue flue\u{200b} > pot\nc flue\n"
+  twins_errors = """
+    stdin:2: can't read "s flue flue\u{200b}": {has}, U+200B; type the line again
+    stdin:3: can't read "j flue flue\u{200b} > pot": {has}, U+200B; type the line again
+    flue: 2 errors, so no diagram was drawn
+
+    """
+  hyphen = "o pot\ns flue\nj flue > pot\nc fl\u{ad}ue\n"
+  hyphen_errors = """
+    stdin:4: can't read "c fl\u{ad}ue": {has}, U+00AD; type the line again
+    flue: 1 error, so no diagram was drawn
+
+    """
+  with_tool(() => {
+    expect run_command("", input: twins) == CommandResult { exit_code: 1, stderr: twins_errors }
+    expect run_command("", input: hyphen) == CommandResult { exit_code: 1, stderr: hyphen_errors }
+  })
+}
+
+test "a defect that would be drawn blank is refused" with scenarios {
+  line = "d flue: \u{200b} \u{200d}"
+  stderr = "stdin:5: can't read \"{line}\": "
+    + "this line needs a colon and then the defect, as in \"d stack: crack at 2 m\"\n"
+    + "flue: 1 error, so no diagram was drawn\n"
+  with_tool(() => {
+    expect run_command("", input: "o pot\ns flue\nj flue > pot\nc flue\n{line}\n")
+      == CommandResult { exit_code: 1, stderr }
+  })
+}
+
+test "two pasted files can be joined end to end, and keep their texts" with scenarios {
+  first = "\u{feff}o pot # pasted\u{200b}\r\ns flue: un\u{ad}lined\r\n"
+  second = "\u{feff}j flue > pot\r\nc flue\r\nd flue: soot\u{200b}fall\r\n"
+  stdout = """
+    ▲ OUTLET pot
+    │
+    █ flue  inspected   un\u{ad}lined
+    █         ✗ DEFECT  soot\u{200b}fall
+    1 section, all inspected, 1 defect recorded
+
+    """
+  with_tool(() => {
+    expect run_command("", input: first + second) == CommandResult { stdout }
+  })
+}
+
 test "a missing file or a wrong command line exits with 2" with scenarios {
   with_tool(() => {
     expect run_command("x")
