@@ -8,7 +8,9 @@ import unicode
 import ./problems { BadNotes, Problem }
 
 // One mention of an outlet or a section. Two mentions mean the same thing if their keys are equal.
-pub data Name { text: Text, key: Text, line: Int }
+pub data Name { text: VisibleText, key: Text, line: Int }
+
+pub type VisibleText = Text where not it.chars.any(char => is_invisible(char))
 
 pub type Kind = outlet | section
 
@@ -121,6 +123,9 @@ fn printable_text(bytes: [u8]) -> Text {
   text
 }
 
+// A soft hyphen, a zero-width space, a word joiner and a byte order mark.
+fn is_invisible(char: Char) -> Bool { char is '\u{ad}' | '\u{200b}' | '\u{2060}' | '\u{feff}' }
+
 // Returns what's before and after the colon, without any comment.
 fn split_line(line: Str) -> (Text, Text) {
   (before_colon, after_colon) = line[..comment_start(line) else line.size].cut(':')
@@ -174,6 +179,7 @@ fn parse_names(text: Str, line: Int) -> List<Name> {
       fail BadLine { message: "\"{word}\" isn't a name; a name starts with a letter or a digit" }
     }
 
+    // allow(slow-guard): checking that it's VisibleText takes one more pass over the name.
     Name { text: word, key: unicode.name_key(word), line }
   })
 }

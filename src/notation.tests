@@ -271,3 +271,82 @@ test "a word that begins with # is a comment only before a space, or first on it
     }
   }
 }
+
+const invisibles: List<(Text, Text)> = [
+  ("\u{ad}", "U+00AD"),
+  ("\u{200b}", "U+200B"),
+  ("\u{2060}", "U+2060"),
+  ("\u{feff}", "U+FEFF"),
+]
+
+const invisibles_and_joiners: List<Text> = invisibles.map(it => it.0) + ["\u{200c}", "\u{200d}"]
+
+test "an invisible character is refused among names, ignored in a comment and kept in a text" (
+  keyword: typist.Keyword,
+  seed: u64,
+) {
+  var rng = random.new(seed)
+  line = any_line(keyword, edit rng)
+  typed = line.typed(edit rng)
+
+  // Straight after a #, it keeps the comment from starting.
+  names_end = if line.text.is_empty() { typed.find('#').map(at => at + 1) } else { typed.find(':') }
+  for (invisible, code) in invisibles {
+    for at in 0..=typed.size {
+      if not typed.is_boundary(at) { continue }
+
+      pasted = typed[..at] + invisible + typed[at..]
+      is_skipped = at == 0 and code == "U+FEFF"
+      if not is_skipped and at <= (names_end else typed.size) {
+        expect errors_in(pasted).map(error => error.contains(code)) == [true]
+      } else if is_skipped or line.text.is_empty() {
+        expect parse(pasted) == parse(typed)
+      } else {
+        meant = typist.Line { ..line, text: unicode.trim(pasted.cut(':').1 else panic("a colon")) }
+        page = typist.Page { text: pasted, lines: Map.of_pairs([(1, meant)]) }
+        expect facts_read(parse(pasted)) == facts_typed(page)
+      }
+    }
+  }
+}
+
+test "the error gives the first invisible character, whatever else is wrong with the line" {
+  (first, code) = each(invisibles)
+  (second, _) = each(invisibles)
+  (start, end) =
+    each(("c a", ""), ("x a", ""), ("s -a", ""), ("d a", ""), ("j a", ": x"), ("o a", " #1"))
+  [error] = errors_in("{start}{first} b{second}{end}") else panic("one error")
+  expect error.contains(code) and error.count("U+") == 1
+}
+
+test "only one byte order mark is skipped, and only at the very start of a line" {
+  input = each("", "c a\n") + each("\u{feff}\u{feff}", " \u{feff}") + each("c b", "# b", "")
+  expect errors_in(input).map(error => error.contains("U+FEFF")) == [true]
+}
+
+test "a defect needs something that can be seen, and a description doesn't" {
+  for blank in all_texts(invisibles_and_joiners + [" ", "\u{a0}"], 3) {
+    expect errors_in("d a:{blank}").map(error => error.contains("and then the defect")) == [true]
+    expect parse("d a:{blank}x{blank}").defects[0].description == unicode.trim("{blank}x{blank}")
+    expect parse("s a:{blank}").declarations[0].description == unicode.trim(blank)
+    expect parse("#{blank}\nc a # {blank}") == parse("\nc a")
+  }
+}
+
+test "any other character can be in a name, and any but a joiner can be a whole defect" {
+  plane = each(0, 1, 14)  // The other planes have no format characters.
+  others = List
+    .filled_by(0x10000, at => at + plane * 0x10000)
+    .filter_map(code => Char.of(u32(code)))
+    .filter(char => not char.is_unsafe_to_print() and not char.is_space())
+    .map(char => "{char}")
+  name = "x"
+    + others
+      .filter(it => not ":,<>".contains(it) and invisibles.all(((char, _)) => char != it))
+      .join("")
+  expect parse("c {name}").traversals.map(it => it.text) == [name]
+
+  defects = others.filter(it => not invisibles_and_joiners.has(it))
+  expect parse(defects.map(it => "d a: {it}").join("\n")).defects.map(it => it.description)
+    == defects
+}

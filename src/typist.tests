@@ -121,7 +121,8 @@ pub fn Line.typed(self, edit rng: Rng) -> Text {
 // The notes as they were typed, and what each of their lines means, by its number.
 pub data Page { text: Text, lines: Map<Int, Line> }
 
-// Keeps the lines' order, and puts blank lines and comments among them.
+// Keeps the lines' order, and puts blank lines and comments among them. Any line may have been the
+// first of a file, with a byte order mark.
 pub fn type_up(lines: [Line], edit rng: Rng) -> Page {
   var typed = List<Text>(), numbered = Map<Int, Line>()
   for line in lines {
@@ -136,6 +137,7 @@ pub fn type_up(lines: [Line], edit rng: Rng) -> Page {
   }
 
   ending = pick(edit rng, ["\n", "\r\n"])
-  text = pick(edit rng, ["", "\u{feff}"]) + typed.join(ending) + pick(edit rng, ["", ending])
+  marked = typed.map(line => pick(edit rng, ["", "\u{feff}"]) + line)
+  text = marked.join(ending) + pick(edit rng, ["", ending])
   Page { text, lines: numbered }
 }
