@@ -9,10 +9,6 @@
   connections do form a ring, and a branching diagram can't show it. So it's refused.
 - **Can an outlet have a defect?** The spec says that a defect names a section, so no. To record a
   cracked pot, declare the pot as a section below its outlet.
-- **Should invisible characters be refused?** A zero-width space is kept like any other character,
-  so two names can look the same, and a defect's text can look blank. A byte order mark is only
-  skipped at the start of the notes. Some scripts need zero-width joiners, so refusing them all
-  would refuse good names.
 - **Are `ışık` and `IŞIK` one name?** Case follows Unicode's default rules, and not Turkish ones, so
   they aren't, while `Maße` and `MASSE` are. The alternative is to treat `ı`, `i`, `İ` and `I` alike.
 - **Should names or splits have a limit?** The spec gives none. Each line of a diagram is padded to
@@ -30,12 +26,16 @@
    that wasn't inspected never looks as if it was.
 6. Good notes are never refused, whatever order I typed their lines in.
 7. A word such as `#2` among my names never silently hides itself or the rest of its line.
+8. No accepted name holds U+00AD, U+200B, U+2060 or U+FEFF.
+9. Notes that were accepted before, and that today's rules don't refuse, give the very same diagram.
 
 ## Other rules that a user would notice
 
 - Errors come in three rounds: lines that can't be read, then names, then loops, stranded sections
   and defects. A round is reported in full, by line, and the next waits until it's mended.
 - The error for a line that can't be read quotes it, with `�` for whatever isn't safe to print.
+- Such a line gets one error. Text that isn't safe to print comes first. Next come an invisible
+  character and a word such as `#2`, which are both given if the line has both, and then the rest.
 - A loop is reported on the line that completes it. Once its error has repeated 20 joins that
   earlier errors list, the rest of the loop is left out, and marked with `…`.
 - Sections that are cut off together get one error, at the declaration of the first one that nothing

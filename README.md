@@ -32,6 +32,13 @@ A line that begins with `#`, after any spaces, is a comment. Further along, and 
 such word is refused, as in `c flue #2`: close up the name, as `flue#2`, or put a space after the
 `#`. But `c flue # 2` still has a comment, so it marks `flue` as inspected, with no error.
 
+Pasted notes can have characters that nobody can see. One byte order mark is skipped at the start of
+any line, so files can be joined end to end. Apart from that, a keyword or a name is refused if it
+has U+00AD, U+200B, U+2060 or U+FEFF. The joiners U+200C and U+200D are allowed inside a name. All
+six are allowed in comments, and kept in descriptions and defects, but a defect that has only those
+and spaces is refused. Names can still look alike in other ways, as when one has a joiner, or a
+Cyrillic `а` for a Latin `a`.
+
 ## An example
 
 examples/mill-lane.flue:
@@ -133,6 +140,10 @@ These are only tested:
   however many loops there are.
 - That no section is drawn twice under one outlet, the order of the branches, and the gap after a
   side branch.
+- That a word such as `#2` never hides part of a line, and that a defect with only spaces,
+  joiners and the four invisible characters is refused.
+- That a name with one of the four invisible characters gets an error. Each name is also checked for
+  them at run time, as it's stored.
 - That it never crashes or hangs. Indexes, and three assumptions that end in a `panic`, are checked
   at run time.
 

@@ -45,7 +45,9 @@ const byte_order_mark = "\u{feff}"
 // Fails with a problem for each line that can't be read.
 pub fn parse(input: [u8]) -> Notes {
   var notes = Notes {}, problems = List<Problem>()
-  for index, bytes in (input.strip_prefix(byte_order_mark) else input).split('\n').list() {
+  for index, marked in input.split('\n').list() {
+    // Any line may have been the first of a file, if several were joined end to end.
+    bytes = marked.strip_prefix(byte_order_mark) else marked
     line = index + 1
     notes.add_line(bytes.strip_suffix("\r") else bytes, line) catch BadLine { message } {
       problems.push(Problem { line, message: "can't read {quoted(bytes)}: {message}" })
@@ -65,13 +67,7 @@ fn quoted(bytes: [u8]) -> Text {
 fn Notes.add_line(edit self, bytes: [u8], line: Int) {
   (head, text) = split_line(printable_text(bytes))
   words = unicode.words(head)
-  if words.first_where(word => word.starts_with("#")) is some(word) {
-    fail BadLine {
-      message: "\"{word}\" isn't a name or a comment; "
-        + "close up the name, as in \"flue#2\", or put a space after the #",
-    }
-  }
-
+  refuse_misleading(words)
   first_word = words.first() else {
     if text.is_empty() { return }
     fail BadLine { message: "this line needs a keyword and a name before its colon" }
@@ -91,7 +87,7 @@ fn Notes.add_line(edit self, bytes: [u8], line: Int) {
     :join => @joins.append(parse_joins(rest, line))
     :cam => @traversals.append(parse_some_names(rest, line, keyword))
     :defect => {
-      if text.is_empty() {
+      if looks_blank(text) {
         fail BadLine {
           message: "this line needs a colon and then the defect, as in \"d stack: crack at 2 m\"",
         }
@@ -115,16 +111,44 @@ fn printable_text(bytes: [u8]) -> Text {
   text = decoded.replace("\t", " ")
   for char in text.chars {
     if char.is_unsafe_to_print() {
-      code = Int(char).hex(4).upper_ascii()
-      fail BadLine { message: "this line has a control character, U+{code}" }
+      fail BadLine { message: "this line has a control character, {code_point(char)}" }
     }
   }
 
   text
 }
 
+fn code_point(char: Char) -> Text { "U+{Int(char).hex(4).upper_ascii()}" }
+
 // A soft hyphen, a zero-width space, a word joiner and a byte order mark.
 fn is_invisible(char: Char) -> Bool { char is '\u{ad}' | '\u{200b}' | '\u{2060}' | '\u{feff}' }
+
+// These can't be seen either, but some scripts need them inside a name.
+fn is_joiner(char: Char) -> Bool { char is '\u{200c}' | '\u{200d}' }
+
+fn looks_blank(text: Str) -> Bool {
+  text.chars.all(char => char.is_space() or is_invisible(char) or is_joiner(char))
+}
+
+// Refuses words that aren't what they look like. One word can have both faults, as when a
+// zero-width space follows a #, so the error gives both.
+fn refuse_misleading(words: [Str]) {
+  var faults = List<Text>()
+  invisible = words.filter_map(word => word.chars.first_where(char => is_invisible(char)))
+  if invisible.first() is some(char) {
+    code = code_point(char)
+    faults.push("a keyword or a name has an invisible character, {code}; type the line again")
+  }
+
+  if words.first_where(word => word.starts_with("#")) is some(word) {
+    faults.push(
+      "\"{word}\" isn't a name or a comment; "
+        + "close up the name, as in \"flue#2\", or put a space after the #"
+    )
+  }
+
+  if not faults.is_empty() { fail BadLine { message: faults.join("; also, ") } }
+}
 
 // Returns what's before and after the colon, without any comment.
 fn split_line(line: Str) -> (Text, Text) {

@@ -302,7 +302,8 @@ test "an invisible character is refused among names, ignored in a comment and ke
       } else if is_skipped or line.text.is_empty() {
         expect parse(pasted) == parse(typed)
       } else {
-        meant = typist.Line { ..line, text: unicode.trim(pasted.cut(':').1 else panic("a colon")) }
+        text = pasted.cut(':').1 else panic("a colon")
+        meant = typist.Line { ..line, text: unicode.trim(text).replace("\t", " ") }
         page = typist.Page { text: pasted, lines: Map.of_pairs([(1, meant)]) }
         expect facts_read(parse(pasted)) == facts_typed(page)
       }
@@ -317,6 +318,15 @@ test "the error gives the first invisible character, whatever else is wrong with
     each(("c a", ""), ("x a", ""), ("s -a", ""), ("d a", ""), ("j a", ": x"), ("o a", " #1"))
   [error] = errors_in("{start}{first} b{second}{end}") else panic("one error")
   expect error.contains(code) and error.count("U+") == 1
+}
+
+test "an invisible character straight after a # gets its code and both cures" {
+  line = "o a #\u{feff} clay"
+  expect errors_in(line) == [
+    "1: can't read \"{line}\": a keyword or a name has an invisible character, U+FEFF; "
+      + "type the line again; also, \"#\u{feff}\" isn't a name or a comment; "
+      + `close up the name, as in "flue#2", or put a space after the #`,
+  ]
 }
 
 test "only one byte order mark is skipped, and only at the very start of a line" {
