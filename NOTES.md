@@ -1,21 +1,5 @@
 # Notes
 
-## Open questions about the spec
-
-- **May one section lead to two outlets?** The spec doesn't forbid it, and an inspector who finds
-  such a flue has to be able to record it. So it's accepted, drawn under each outlet, and marked as
-  splitting.
-- **Is a flue that splits and comes together again a loop?** Smoke couldn't circle in it, but its
-  connections do form a ring, and a branching diagram can't show it. So it's refused.
-- **Can an outlet have a defect?** The spec says that a defect names a section, so no. To record a
-  cracked pot, declare the pot as a section below its outlet.
-- **Are `ışık` and `IŞIK` one name?** Case follows Unicode's default rules, and not Turkish ones, so
-  they aren't, while `Maße` and `MASSE` are. The alternative is to treat `ı`, `i`, `İ` and `I` alike.
-- **Should names or splits have a limit?** The spec gives none. Each line of a diagram is padded to
-  its longest name, and a section that splits lists all its exits under each outlet. So a name of
-  thousands of letters, or a split into thousands of outlets, makes a drawing far larger than its
-  notes.
-
 ## Rules that must always hold
 
 1. A defect is never accepted in a section that the camera didn't go through.
@@ -36,19 +20,26 @@
 - The error for a line that can't be read quotes it, with `�` for whatever isn't safe to print.
 - Such a line gets one error. Text that isn't safe to print comes first. Next come an invisible
   character and a word such as `#2`, which are both given if the line has both, and then the rest.
+- A flue that splits and comes together again is a loop.
 - A loop is reported on the line that completes it. Once its error has repeated 20 joins that
   earlier errors list, the rest of the loop is left out, and marked with `…`.
 - Sections that are cut off together get one error, at the declaration of the first one that nothing
   leads on from, or else of the first one.
 - Outlets and sections share their names, and each is declared exactly once. The diagram and the
   last round of errors spell a name as it was declared.
+- Case follows Unicode's default rules, so `Maße` and `MASSE` are one name, and `ışık` and `IŞIK`
+  are two.
+- Names and splits have no limit, though a very long name or a split into very many outlets makes a
+  drawing far larger than its notes.
 - Repeating a join or a cam mention changes nothing. A repeated defect is shown twice.
 - No arrow can lead out of an outlet, and a cam line can't name one.
+- An outlet has no defects. A pot that has one is declared as a section, below its outlet.
 - A defect needs its text. A join or a cam line can't have any.
 - Notes that declare nothing are refused, at line 1.
 - An outlet with no sections is accepted, and shown as not inspected.
 - Outlets are drawn in the order of their declarations. At a junction, side branches come smallest
   first, and the branch with the most sections carries straight on. Ties keep their joins' order.
+- A section may lead to several outlets. It's drawn under each, and marked as splitting.
 - A section that splits counts in the totals of each outlet that it leads to, as do those below it.
 - Any Unicode space, such as a no-break one, separates words, and may stand on either side of the
   `#` that starts a comment. A `#` straight after a comma or an arrow is refused, as a bad name.
