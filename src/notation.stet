@@ -66,9 +66,8 @@ fn quoted(bytes: [u8]) -> Text {
 
 fn Notes.add_line(edit self, bytes: [u8], line: Int) {
   (head, text) = split_line(printable_text(bytes))
-  words = unicode.words(head)
-  refuse_misleading(words)
-  first_word = words.first() else {
+  refuse_misleading(head)
+  first_word = unicode.words(head).first() else {
     if text.is_empty() { return }
     fail BadLine { message: "this line needs a keyword and a name before its colon" }
   }
@@ -132,15 +131,17 @@ fn looks_blank(text: Str) -> Bool {
 
 // Refuses words that aren't what they look like. One word can have both faults, as when a
 // zero-width space follows a #, so the error gives both.
-fn refuse_misleading(words: [Str]) {
+fn refuse_misleading(head: Str) {
+  // Most lines can have neither, and this is much quicker than looking at each character.
+  if head.is_ascii() and not head.has('#') { return }
+
   var faults = List<Text>()
-  invisible = words.filter_map(word => word.chars.first_where(char => is_invisible(char)))
-  if invisible.first() is some(char) {
+  if head.chars.first_where(char => is_invisible(char)) is some(char) {
     code = code_point(char)
     faults.push("a keyword or a name has an invisible character, {code}; type the line again")
   }
 
-  if words.first_where(word => word.starts_with("#")) is some(word) {
+  if unicode.words(head).first_where(word => word.starts_with("#")) is some(word) {
     faults.push(
       "\"{word}\" isn't a name or a comment; "
         + "close up the name, as in \"flue#2\", or put a space after the #"
