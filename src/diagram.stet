@@ -1,6 +1,7 @@
 // Draws a survey from each outlet down, as it stands in the building.
 import graph
 import unicode
+import ./measures { in_metres, metres_text }
 import ./plan { Plan }
 import ./routes
 import ./survey { Survey }
@@ -140,7 +141,7 @@ fn Layout.draw_outlet(self, outlet: Size) -> Text {
   text = if rows.is_empty() {
     heading + "NOT INSPECTED: no section is joined to this outlet\n"
   } else {
-    "{heading}│\n{flues}{@tally(sections)}\n"
+    "{heading}│\n{flues}{@tally(sections)}\n{@tally_metres(sections)}"
   }
 
   // This names the sketch, which a fresh search doesn't find by itself.
@@ -181,14 +182,16 @@ fn Layout.section_cells(self, at: Size, margin: Str) -> List<List<Text>> {
   // No line of a section that the camera missed has the solid wall, or says that it was inspected.
   claim if not @plan.parts[at].is_traversed {
     every line in result {
-      appears_at(line[0], "░", margin.size) and line[1] != "inspected"
+      appears_at(line[0], "░", margin.size) and not appears_at(line[1], "inspected", 0)
     }
   }
 
   part = @plan.parts[at]
   state = inspection(part)
   wall = margin + state.wall
-  var lines: List<List<Text>> = [["{wall} {part.name.text}", state.label, part.description]]
+  var label: Text = state.label
+  if part.length is some(length) { label += ", {in_metres(length)} m" }
+  var lines: List<List<Text>> = [["{wall} {part.name.text}", label, part.description]]
   if @exits[at].size > 1 {
     lines.push([wall, "  ↑ SPLITS", "into {@plan.names(@exits[at]).join(", ")}"])
   }
@@ -208,4 +211,26 @@ fn Layout.tally(self, sections: [Size]) -> Text {
   coverage = if unseen > 0 { "{unseen.with_commas()} NOT INSPECTED" } else { "all inspected" }
   "{sections.size.with_noun("section", "sections")}, {coverage}, "
     + "{defects.with_noun("defect", "defects")} recorded"
+}
+
+// Returns a whole line, or nothing if no section has a length.
+fn Layout.tally_metres(self, sections: [Size]) -> Text {
+  claim result == metres_line(@plan, sections)
+
+  unmeasured = sections.count(at => @plan.parts[at].length is none)
+  if unmeasured == sections.size { return "" }
+
+  measured = sections.sum(at => Int(@plan.parts[at].length else 0))
+  seen = sections.sum(at => if @plan.parts[at].is_traversed {
+    Int(@plan.parts[at].length else 0)
+  } else {
+    0
+  })
+
+  var line = "{in_metres(seen)} m seen of {in_metres(measured)} m measured"
+  if unmeasured > 0 {
+    line += ", {unmeasured.with_noun("section", "sections")} not measured"
+  }
+
+  line + "\n"
 }

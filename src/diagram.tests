@@ -110,6 +110,25 @@ test "an outlet with no sections doesn't pass for a sound flue" {
     == "▲ OUTLET pot: capped\nNOT INSPECTED: no section is joined to this outlet\n"
 }
 
+test "a length follows its label, and only an outlet with a length below it has a metres line" {
+  notes = "o east west\ns a =999.99\ns b =0.51\ns c d\nj c > b > a > east\nj d > west\nc a c"
+  expect diagram_of(notes) == """
+    ▲ OUTLET east
+    │
+    █ a  inspected, 999.99 m
+    ░ b  NOT INSPECTED, 0.51 m
+    █ c  inspected
+    3 sections, 1 NOT INSPECTED, 0 defects recorded
+    999.99 m seen of 1,000.5 m measured, 1 section not measured
+
+    ▲ OUTLET west
+    │
+    ░ d  NOT INSPECTED
+    1 section, 1 NOT INSPECTED, 0 defects recorded
+
+    """
+}
+
 // The proofs stop at format_table, which replaces or drops some characters.
 test "every character that the notes may have is drawn as it was typed" {
   plane = each(0..=16)

@@ -1,10 +1,11 @@
 // Reads the shorthand, one line at a time. Each line has the form
 //
-//     KEYWORD NAMES [: TEXT]
+//     KEYWORD NAMES [MEASURES] [: TEXT]
 //
 // Nothing here looks a name up, so a line may mention a name that's declared further down.
 import printf
 import unicode
+import ./measures { Centimetres, Length }
 import ./problems { BadNotes, Problem }
 
 // One mention of an outlet or a section. Two mentions mean the same thing if their keys are equal.
@@ -14,7 +15,7 @@ pub type VisibleText = Text where not it.chars.any(char => is_invisible(char))
 
 pub type Kind = outlet | section
 
-pub data Declaration { name: Name, kind: Kind, description: Text }
+pub data Declaration { name: Name, kind: Kind, length: Length?, description: Text }
 
 // Smoke passes from `from` into `to`.
 pub data JoinNote { from: Name, to: Name }
@@ -40,6 +41,7 @@ table Keyword | letter: Str {
 type BadLine { message: Text }
 
 const arrows = ascii_set("<>")
+const measure_signs = ascii_set("=")
 const byte_order_mark = "\u{feff}"
 
 // Fails with a problem for each line that can't be read.
@@ -81,10 +83,21 @@ fn Notes.add_line(edit self, bytes: [u8], line: Int) {
   }
 
   match keyword {
-    :outlet => @declare(:outlet, parse_some_names(rest, line, keyword), text)
-    :section => @declare(:section, parse_some_names(rest, line, keyword), text)
+    :outlet => {
+      (names, words) = names_and_measures(rest, line, keyword)
+      if not words.is_empty() { fail BadLine { message: "an outlet line takes no measures" } }
+      @declare(:outlet, names, none, text)
+    }
+    :section => {
+      (names, words) = names_and_measures(rest, line, keyword)
+      @declare(:section, names, parse_length(words), text)
+    }
     :join => @joins.append(parse_joins(rest, line))
-    :cam => @traversals.append(parse_some_names(rest, line, keyword))
+    :cam => {
+      (names, words) = names_and_measures(rest, line, keyword)
+      if not words.is_empty() { fail BadLine { message: "a cam line takes no measures" } }
+      @traversals.append(names)
+    }
     :defect => {
       if looks_blank(text) {
         fail BadLine {
@@ -92,15 +105,17 @@ fn Notes.add_line(edit self, bytes: [u8], line: Int) {
         }
       }
 
-      for section in parse_some_names(rest, line, keyword) {
-        @defects.push(DefectNote { section, description: text })
-      }
+      (names, words) = names_and_measures(rest, line, keyword)
+      if not words.is_empty() { fail BadLine { message: "a defect line takes no measures" } }
+      for section in names { @defects.push(DefectNote { section, description: text }) }
     }
   }
 }
 
-fn Notes.declare(edit self, kind: Kind, names: [Name], description: Str) {
-  for name in names { @declarations.push(Declaration { name, kind, description }) }
+fn Notes.declare(edit self, kind: Kind, names: [Name], length: Length?, description: Str) {
+  for name in names {
+    @declarations.push(Declaration { name, kind, length, description })
+  }
 }
 
 // Control characters could redraw the diagram on a terminal, or hide a note inside a comment, so
@@ -185,21 +200,51 @@ fn parse_keyword(word: Str) -> Keyword {
     }
 }
 
-fn parse_some_names(text: Str, line: Int, keyword: Keyword) -> List<Name> {
+// Returns a line's names, and the words of the measures that follow them.
+fn names_and_measures(text: Str, line: Int, keyword: Keyword) -> (List<Name>, List<Text>) {
   if text.find_in(arrows) is not none {
     fail BadLine { message: "only a join line can have arrows, as in \"j hearth > stack\"" }
   }
 
-  names = parse_names(text, line)
+  spaced = text.replace(",", " ")
+  words = unicode.words(spaced)
+  name_count = words.find_where(word => is_measure(word)) else words.size
+  names = parse_names(words[..name_count], line)
+  if words[name_count..].first_where(word => not is_measure(word)) is some(word) {
+    fail BadLine {
+      message: "\"{word}\" comes after a measure; put the names first, and write a number as 1.5",
+    }
+  }
+
   if names.is_empty() {
     fail BadLine { message: "\"{keyword.name}\" needs a name after it" }
   }
 
-  names
+  (names, words[name_count..].map(word => "{word}"))
 }
 
-fn parse_names(text: Str, line: Int) -> List<Name> {
-  unicode.words(text.replace(",", " ")).map(word => {
+fn is_measure(word: Str) -> Bool { measure_signs.has(word[0]) }
+
+fn parse_length(words: [Text]) -> Length? {
+  word = try words.first()
+  if words.size > 1 or not word.starts_with("=") {
+    fail BadLine { message: "a section line's only measure is one length, as in \"s rise =4.5\"" }
+  }
+
+  Length.of(parse_number(word[1..], word))
+    else fail BadLine { message: "a length has to be above zero" }
+}
+
+// `word` is the measure that the number is part of.
+fn parse_number(text: Str, word: Str) -> Centimetres {
+  measures.parse_metres(text) else fail BadLine {
+    message: "\"{word}\" isn't a measure; a number of metres has one to three digits, "
+      + "and then perhaps a point and one or two more",
+  }
+}
+
+fn parse_names(words: [Str], line: Int) -> List<Name> {
+  words.map(word => {
     if not (word.chars.first() is some(char) and can_start_name(char)) {
       fail BadLine { message: "\"{word}\" isn't a name; a name starts with a letter or a digit" }
     }
@@ -214,7 +259,8 @@ fn can_start_name(char: Char) -> Bool { unicode.is_letter(char) or unicode.is_di
 // Reads a chain such as "kitchen parlour > stack > north", whose arrows follow the smoke.
 fn parse_joins(text: Str, line: Int) -> List<JoinNote> {
   directions = text.bytes.filter(byte => arrows.has(byte))
-  groups = text.split_in(arrows).map(group => parse_names(group, line))
+  groups =
+    text.split_in(arrows).map(group => parse_names(unicode.words(group.replace(",", " ")), line))
   if directions.is_empty() or groups.any(group => group.is_empty()) {
     fail BadLine { message: "a join needs > or < between names, as in \"j hearth > stack\"" }
   }

@@ -17,8 +17,8 @@ test "each kind of line is read, by its word or its letter, in either case" {
   north = Name { text: "north", key: "north", line: 1 }
   expect short == Notes {
     declarations: [
-      Declaration { name: north, kind: :outlet, description: "clay pot" },
-      Declaration { name: stack, kind: :section, description: "" },
+      Declaration { name: north, kind: :outlet, length: none, description: "clay pot" },
+      Declaration { name: stack, kind: :section, length: none, description: "" },
     ],
     joins: [JoinNote { from: Name { ..stack, line: 3 }, to: Name { ..north, line: 3 } }],
     traversals: [Name { ..stack, line: 4 }],
@@ -34,6 +34,38 @@ test "a line can name several sections, with or without commas" {
   expect notes.declarations.map(it => "{it.name.text} {it.description}")
     == ["a brick", "b brick", "c brick"]
   expect notes.defects.map(it => "{it.section.text} {it.description}") == ["a soot", "b soot"]
+}
+
+test "a length follows a section line's names, and applies to each of them" {
+  notes = parse("s a b{each(" ", ",", " , ", "\u{a0}")}=4.5: brick =2\ns c=3 # =1")
+  expect notes.declarations.map(it => (it.name.text, it.length, it.description))
+    == [("a", 450, "brick =2"), ("b", 450, "brick =2"), ("c=3", none, "")]
+}
+
+const bad_number = "isn't a measure; a number of metres has one to three digits, "
+  + "and then perhaps a point and one or two more"
+
+const late_name = "comes after a measure; put the names first, and write a number as 1.5"
+const one_length = `a section line's only measure is one length, as in "s rise =4.5"`
+
+const bad_measures: List<(Text, Text)> = [
+  ("s a =0.00", "a length has to be above zero"),
+  ("s a =", `"=" ` + bad_number),
+  ("s a =1000", `"=1000" ` + bad_number),
+  ("s a =4m", `"=4m" ` + bad_number),
+  ("s a =1-2", `"=1-2" ` + bad_number),
+  ("s a =4,5", `"5" ` + late_name),
+  ("s a =4 b", `"b" ` + late_name),
+  ("s =4 a", `"a" ` + late_name),
+  ("s =4", `"section" needs a name after it`),
+  ("s a =4 =4", one_length),
+  ("o a =4", "an outlet line takes no measures"),
+  ("j a > b =4", `"=4" isn't a name; a name starts with a letter or a digit`),
+]
+
+test "a measure that's mistyped or out of place makes a line that can't be read" {
+  (line, reason) = each(bad_measures)
+  expect errors_in(line) == ["1: can't read \"{line}\": {reason}"]
 }
 
 test "joins chain, branch and point either way" {

@@ -1,12 +1,13 @@
 // Looks up the names in the notes. The result says what the inspector meant, but not yet whether
 // that's a survey that can be accepted.
+import ./measures { Length }
 import ./notation { Declaration, DefectNote, JoinNote, Kind, Name, Notes }
 import ./problems { BadNotes, Problem }
 
 part proofs/plan
 
 // An outlet or a section. Joins and defects refer to a part by its position in the plan.
-pub data Part { name: Name, kind: Kind, description: Text, is_traversed: Bool }
+pub data Part { name: Name, kind: Kind, description: Text, length: Length?, is_traversed: Bool }
 
 // Smoke passes from `from` into `to`.
 pub data Join { from: Size, to: Size, line: Int }
@@ -64,6 +65,7 @@ pub fn resolve(notes: Notes) -> Plan {
       name: it.name,
       kind: it.kind,
       description: it.description,
+      length: it.length,
       is_traversed: traversed.has(it.name.key),
     }),
     joins: distinct_joins(notes.joins, positions),
@@ -108,6 +110,7 @@ spec fn has_parts_of(draft: Plan, notes: Notes) -> Bool {
     part.name == notes.declarations[at].name
       and part.kind == notes.declarations[at].kind
       and part.description == notes.declarations[at].description
+      and part.length == notes.declarations[at].length
       and part.is_traversed == notes.traversals.any(name => name.key == part.name.key)
       and every earlier in 0..at { draft.parts[earlier].name.key != part.name.key }
   }

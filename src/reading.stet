@@ -27,9 +27,10 @@ spec fn is_drawn_from(text: [u8], sketch: Sketch, draft: Plan, outlet: Int) -> B
     return text == heading_of(part) + "NOT INSPECTED: no section is joined to this outlet\n"
   }
 
-  last_line = totals(draft, drawn_sections(sketch.rows))
+  sections = drawn_sections(sketch.rows)
+  last_lines = totals(draft, sections) + "\n" + metres_line(draft, sections)
   is_table_of(sketch.flues, sketch.rows, draft)
-    and text == heading_of(part) + "│\n" + sketch.flues + last_line + "\n"
+    and text == heading_of(part) + "│\n" + sketch.flues + last_lines
 }
 
 // The proof stops at format_table, which pads the columns and has no claims.
@@ -64,8 +65,9 @@ spec fn section_lines(draft: Plan, at: Int, margin: [u8]) -> [[[u8]]] {
   part = draft.parts.get(at) else return []
   wall = margin + if part.is_traversed { "█" } else { "░" }
   label = if part.is_traversed { "inspected" } else { "NOT INSPECTED" }
+  length = if part.length is some(it) { ", " + metres_text(it) + " m" } else { "" }
   exits = exits_from(draft.joins, at).map(to => draft.parts.get(to)?.name.text else "")
-  [[wall + " " + part.name.text, label, part.description]]
+  [[wall + " " + part.name.text, label + length, part.description]]
     + (if exits.size > 1 { [[wall, "  ↑ SPLITS", "into " + exits.join(", ")]] } else { [] })
     + defects_in(draft.defects, at).map(defect => [wall, "  ✗ DEFECT", defect])
 }
@@ -92,6 +94,27 @@ spec fn totals(draft: Plan, sections: [Size]) -> [u8] {
     + decimal_with_commas(defects)
     + (if defects == 1 { " defect" } else { " defects" })
     + " recorded"
+}
+
+// Only the sections that have a length are added up, and the line says how many others there are.
+spec fn metres_line(draft: Plan, sections: [Size]) -> [u8] {
+  unmeasured = sections.count(at => draft.parts.get(at)?.length is none)
+  if unmeasured == sections.size { return "" }
+
+  metres_text(sections.sum(at => centimetres_seen(draft, at)))
+    + " m seen of "
+    + metres_text(sections.sum(at => centimetres_measured(draft, at)))
+    + " m measured"
+    + (if unmeasured == 0 { "" } else { ", " + decimal_with_commas(unmeasured) })
+    + (if unmeasured == 1 { " section not measured" } else { "" })
+    + (if unmeasured > 1 { " sections not measured" } else { "" })
+    + "\n"
+}
+
+spec fn centimetres_measured(draft: Plan, at: Int) -> Int { draft.parts.get(at)?.length else 0 }
+
+spec fn centimetres_seen(draft: Plan, at: Int) -> Int {
+  if draft.parts.get(at)?.is_traversed == true { centimetres_measured(draft, at) } else { 0 }
 }
 
 // Whether the rows show just the joins that are below the outlet.

@@ -1,0 +1,16 @@
+test "a number has one to three digits, and then perhaps a point and one or two more" {
+  expect ["0", "4", "4.5", "04.50", "0.05", "007", "999.99"].map(it => parse_metres(it))
+    == [0, 400, 450, 450, 5, 700, 99_999]
+
+  bad = each("", ".", "4.", ".5", "1000", "0001", "4.500", "1.2.3", "+4", "-4", "4.-5", "1e2", "٤")
+  expect parse_metres(bad) is none
+}
+
+test "a distance is written with commas, and without needless zeros" {
+  expect [0, 5, 50, 105, 400, 1000, 100_050, 123_456_700].map(it => in_metres(it))
+    == ["0", "0.05", "0.5", "1.05", "4", "10", "1,000.5", "1,234,567"]
+}
+
+test "every distance that can be typed reads back as it was written" {
+  for centimetres in 0..=999_99 { expect parse_metres(in_metres(centimetres)) == centimetres }
+}
