@@ -1,7 +1,7 @@
 // Draws a survey from each outlet down, as it stands in the building.
 import graph
 import unicode
-import ./measures { in_metres, metres_text }
+import ./measures { Span, in_metres, metres_text, span_text }
 import ./plan { Plan }
 import ./routes
 import ./survey { Survey }
@@ -25,6 +25,17 @@ type Item =
   | fork  // A side branch starts here.
   | gap   // A side branch has ended, and the flue on its left carries on.
 
+// What's listed below a section's own line.
+type Finding = defect(span: Span?, description: Text)
+
+// Defects with no position come first, and the rest follow from the top down.
+fn Finding.rank(self) -> (Int, Int, Int) {
+  match self {
+    :defect(none, _) => (0, 0, 0)
+    :defect(some(span), _) => (1, -span.high, -span.low)
+  }
+}
+
 const passing_flue = "│  "
 
 pub fn draw(survey: Survey) -> Text {
@@ -41,11 +52,11 @@ type Layout {
   plan: read Plan,
   branches: List<List<Size>>,
   exits: List<List<Size>>,
-  defects: List<List<Text>>,
+  findings: List<List<Finding>>,
 }
   claim are_feeders(@branches, @plan)
   claim every at, exits in @exits { exits == exits_from(@plan.joins, at) }
-  claim every at, defects in @defects { defects == defects_in(@plan.defects, at) }
+  claim every at, findings in @findings { findings == findings_in(@plan, at) }
 
 fn Layout.new(draft: Plan) -> Layout {
   claim result.plan == draft
@@ -53,14 +64,16 @@ fn Layout.new(draft: Plan) -> Layout {
   var exits = List.filled(draft.parts.size, List<Size>())
   for join in draft.joins { exits[join.from].push(join.to) }
 
-  var defects = List.filled(draft.parts.size, List<Text>())
+  var findings = List.filled(draft.parts.size, List<Finding>())
   for done, defect in draft.defects {
-    invariant every at, found in defects { found == defects_in(draft.defects[..done], at) }
+    invariant every at, found in findings { found == defects_in(draft.defects[..done], at) }
 
-    defects[defect.section].push(defect.description)
+    findings[defect.section].push(:defect(defect.span, defect.description))
   }
 
-  Layout { plan: draft, branches: ordered_branches(draft), exits, defects }
+  for edit found in findings { found.sort_by(finding => finding.rank()) }
+
+  Layout { plan: draft, branches: ordered_branches(draft), exits, findings }
 }
 
 // Returns each part's feeders, with the one that has the most sections below it last.
@@ -196,8 +209,17 @@ fn Layout.section_cells(self, at: Size, margin: Str) -> List<List<Text>> {
     lines.push([wall, "  ↑ SPLITS", "into {@plan.names(@exits[at]).join(", ")}"])
   }
 
-  for defect in @defects[at] { lines.push([wall, "  ✗ DEFECT", defect]) }
+  for finding in @findings[at] { lines.push(finding.cells(wall)) }
   lines
+}
+
+fn Finding.cells(self, wall: Str) -> List<Text> {
+  claim result == finding_line(self, wall)
+
+  match self {
+    :defect(none, description) => [wall, "  ✗ DEFECT", description]
+    :defect(some(span), description) => [wall, "  ✗ DEFECT {span.in_metres()} m up", description]
+  }
 }
 
 fn Layout.tally(self, sections: [Size]) -> Text {
@@ -207,7 +229,7 @@ fn Layout.tally(self, sections: [Size]) -> Text {
   claim if sections.any(at => not @plan.parts[at].is_traversed) { result.contains("NOT INSPECTED") }
 
   unseen = sections.count(at => not @plan.parts[at].is_traversed)
-  defects = sections.sum(at => @defects[at].size)
+  defects = sections.sum(at => @findings[at].size)
   coverage = if unseen > 0 { "{unseen.with_commas()} NOT INSPECTED" } else { "all inspected" }
   "{sections.size.with_noun("section", "sections")}, {coverage}, "
     + "{defects.with_noun("defect", "defects")} recorded"

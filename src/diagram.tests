@@ -129,6 +129,33 @@ test "a length follows its label, and only an outlet with a length below it has 
     """
 }
 
+test "defects with no position come first, and the rest go down by upper end and then lower end" {
+  notes = """
+    o east west
+    s a =4.5
+    j a > east west
+    c a
+    d a @0: debris
+    d a ^1-4: tar
+    d a: soot
+    d a @3.5: crack
+    d a @2-4: stain
+    d a ^1: brick
+    d a: damp
+    """
+  expect diagram_of(notes).lines()[2..11].join("\n") == """
+    █ a  inspected, 4.5 m
+    █      ↑ SPLITS               into east, west
+    █      ✗ DEFECT               soot
+    █      ✗ DEFECT               damp
+    █      ✗ DEFECT 2-4 m up      stain
+    █      ✗ DEFECT 3.5 m up      crack
+    █      ✗ DEFECT 3.5 m up      brick
+    █      ✗ DEFECT 0.5-3.5 m up  tar
+    █      ✗ DEFECT 0 m up        debris
+    """
+}
+
 // The proofs stop at format_table, which replaces or drops some characters.
 test "every character that the notes may have is drawn as it was typed" {
   plane = each(0..=16)

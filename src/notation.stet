@@ -5,7 +5,7 @@
 // Nothing here looks a name up, so a line may mention a name that's declared further down.
 import printf
 import unicode
-import ./measures { Centimetres, Length }
+import ./measures { Centimetres, Length, Measure, Span }
 import ./problems { BadNotes, Problem }
 
 // One mention of an outlet or a section. Two mentions mean the same thing if their keys are equal.
@@ -20,7 +20,7 @@ pub data Declaration { name: Name, kind: Kind, length: Length?, description: Tex
 // Smoke passes from `from` into `to`.
 pub data JoinNote { from: Name, to: Name }
 
-pub data DefectNote { section: Name, description: Text }
+pub data DefectNote { section: Name, measure: Measure?, description: Text }
 
 pub data Notes {
   declarations: List<Declaration> = [],
@@ -41,7 +41,7 @@ table Keyword | letter: Str {
 type BadLine { message: Text }
 
 const arrows = ascii_set("<>")
-const measure_signs = ascii_set("=")
+const measure_signs = ascii_set("=@^")
 const byte_order_mark = "\u{feff}"
 
 // Fails with a problem for each line that can't be read.
@@ -106,8 +106,10 @@ fn Notes.add_line(edit self, bytes: [u8], line: Int) {
       }
 
       (names, words) = names_and_measures(rest, line, keyword)
-      if not words.is_empty() { fail BadLine { message: "a defect line takes no measures" } }
-      for section in names { @defects.push(DefectNote { section, description: text }) }
+      measure = parse_defect_measure(words)
+      for section in names {
+        @defects.push(DefectNote { section, measure, description: text })
+      }
     }
   }
 }
@@ -233,6 +235,31 @@ fn parse_length(words: [Text]) -> Length? {
 
   Length.of(parse_number(word[1..], word))
     else fail BadLine { message: "a length has to be above zero" }
+}
+
+fn parse_defect_measure(words: [Text]) -> Measure? {
+  word = try words.first()
+  if words.size > 1 {
+    fail BadLine { message: "a defect line takes only one point or stretch" }
+  }
+
+  parse_measure(word)
+}
+
+// Reads a point such as "@1.2", or a stretch such as "^0.2-0.5".
+fn parse_measure(word: Str) -> Measure {
+  if word.starts_with("=") {
+    fail BadLine { message: "only a section line can have a length" }
+  }
+
+  (first, second) = word[1..].cut('-')
+  low = parse_number(first, word)
+  high = parse_number(second else first, word)
+  if second is not none and low >= high {
+    fail BadLine { message: "\"{word}\" isn't a stretch; its first number has to be the smaller" }
+  }
+
+  Measure { from: if word.starts_with("@") { :bottom } else { :top }, span: Span { low, high } }
 }
 
 // `word` is the measure that the number is part of.

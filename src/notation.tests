@@ -22,7 +22,9 @@ test "each kind of line is read, by its word or its letter, in either case" {
     ],
     joins: [JoinNote { from: Name { ..stack, line: 3 }, to: Name { ..north, line: 3 } }],
     traversals: [Name { ..stack, line: 4 }],
-    defects: [DefectNote { section: Name { ..stack, line: 5 }, description: "crack" }],
+    defects: [
+      DefectNote { section: Name { ..stack, line: 5 }, measure: none, description: "crack" },
+    ],
   }
 
   long = "outlet north:clay pot\nSection stack\njoin stack>north\nCAM stack\ndefect stack: crack"
@@ -42,6 +44,19 @@ test "a length follows a section line's names, and applies to each of them" {
     == [("a", 450, "brick =2"), ("b", 450, "brick =2"), ("c=3", none, "")]
 }
 
+test "a defect has a point or a stretch, from either end, and the signs are ordinary elsewhere" {
+  point = Measure { from: :bottom, span: Span { low: 120, high: 120 } }
+  stretch = Measure { from: :top, span: Span { low: 20, high: 50 } }
+  notes = parse("d a b @1.2: nest\nd a,^0.2-0.5:crack\nd f@2 f^2: soot @2")
+  expect notes.defects.map(it => (it.section.text, it.measure, it.description)) == [
+    ("a", point, "nest"),
+    ("b", point, "nest"),
+    ("a", stretch, "crack"),
+    ("f@2", none, "soot @2"),
+    ("f^2", none, "soot @2"),
+  ]
+}
+
 const bad_number = "isn't a measure; a number of metres has one to three digits, "
   + "and then perhaps a point and one or two more"
 
@@ -59,6 +74,19 @@ const bad_measures: List<(Text, Text)> = [
   ("s =4 a", `"a" ` + late_name),
   ("s =4", `"section" needs a name after it`),
   ("s a =4 =4", one_length),
+  ("s a @1-2", one_length),
+  ("s a =4 ^1", one_length),
+  ("d a =4: x", "only a section line can have a length"),
+  ("d a @1 ^1: x", "a defect line takes only one point or stretch"),
+  ("d a @1,5: x", `"5" ` + late_name),
+  ("d a @1 - 2: x", `"-" ` + late_name),
+  ("d a @: x", `"@" ` + bad_number),
+  ("d a @-1: x", `"@-1" ` + bad_number),
+  ("d a ^1-: x", `"^1-" ` + bad_number),
+  ("d a @1-2-3: x", `"@1-2-3" ` + bad_number),
+  ("d a @1-^2: x", `"@1-^2" ` + bad_number),
+  ("d a @1-1.0: x", `"@1-1.0" isn't a stretch; its first number has to be the smaller`),
+  ("d a ^2-1: x", `"^2-1" isn't a stretch; its first number has to be the smaller`),
   ("o a =4", "an outlet line takes no measures"),
   ("j a > b =4", `"=4" isn't a name; a name starts with a letter or a digit`),
 ]

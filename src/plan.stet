@@ -1,6 +1,6 @@
 // Looks up the names in the notes. The result says what the inspector meant, but not yet whether
 // that's a survey that can be accepted.
-import ./measures { Length }
+import ./measures { Length, Measure, Span, in_metres, lower_end, upper_end }
 import ./notation { Declaration, DefectNote, JoinNote, Kind, Name, Notes }
 import ./problems { BadNotes, Problem }
 
@@ -12,7 +12,8 @@ pub data Part { name: Name, kind: Kind, description: Text, length: Length?, is_t
 // Smoke passes from `from` into `to`.
 pub data Join { from: Size, to: Size, line: Int }
 
-pub data Defect { section: Size, description: Text, line: Int }
+// The span is measured from the section's bottom.
+pub data Defect { section: Size, span: Span?, description: Text, line: Int }
 
 pub data Plan { parts: List<Part>, joins: List<Join>, defects: List<Defect> }
 
@@ -49,14 +50,17 @@ pub fn Plan.feeders(self) -> List<List<Size>> {
   feeders
 }
 
-// Fails with a problem for each name that's declared twice, never declared, or of the wrong kind.
+// Fails with a problem for each name that's declared twice, never declared, or of the wrong kind,
+// and for each section that a line's measures don't fit.
 pub fn resolve(notes: Notes) -> Plan {
-  claim succeeds == has_good_names(notes)
+  claim succeeds == (has_good_names(notes) and has_good_measures(notes))
   claim if succeeds { is_plan_of(result, notes) }
 
   positions = first_declarations(notes.declarations)
   proof names_are_good(notes, positions)
-  problems = redeclarations(notes.declarations, positions) + misused_names(notes, positions)
+  problems = redeclarations(notes.declarations, positions)
+    + misused_names(notes, positions)
+    + misfit_measures(notes, positions)
   if not problems.is_empty() { fail BadNotes(problems) }
 
   traversed = Set.of(notes.traversals.map(name => name.key))
@@ -69,10 +73,10 @@ pub fn resolve(notes: Notes) -> Plan {
       is_traversed: traversed.has(it.name.key),
     }),
     joins: distinct_joins(notes.joins, positions),
-    defects: notes.defects.map(it => Defect {
-      section: position_of(it.section, positions),
-      description: it.description,
-      line: it.section.line,
+    defects: notes.defects.map(it => {
+      section = position_of(it.section, positions)
+      span = it.measure.map(measure => measure.above_bottom(length_of(notes.declarations[section])))
+      Defect { section, span, description: it.description, line: it.section.line }
     }),
   }
 }
@@ -98,6 +102,19 @@ spec fn is_declared(notes: Notes, name: Name, kind: Kind) -> Bool {
   notes.declarations.any(it => it.name.key == name.key and it.kind == kind)
 }
 
+// Whether each point and stretch is in a section that has a length, and stays within that.
+pub spec fn has_good_measures(notes: Notes) -> Bool {
+  every defect in notes.defects {
+    if defect.measure is some(measure) { has_room(notes, defect.section, measure) }
+  }
+}
+
+spec fn has_room(notes: Notes, name: Name, measure: Measure) -> Bool {
+  every it in notes.declarations {
+    if it.name.key == name.key { it.length is some(length) and measure.span.high <= length }
+  }
+}
+
 // Whether the plan says just what the notes say.
 pub spec fn is_plan_of(draft: Plan, notes: Notes) -> Bool {
   has_parts_of(draft, notes) and has_defects_of(draft, notes) and has_joins_of(draft, notes)
@@ -116,13 +133,22 @@ spec fn has_parts_of(draft: Plan, notes: Notes) -> Bool {
   }
 }
 
-// No defect is lost, made up, or moved to a section with another name.
+// No defect is lost, made up, or moved along its section or to one with another name.
 spec fn has_defects_of(draft: Plan, notes: Notes) -> Bool {
   draft.defects.size == notes.defects.size and every at, defect in draft.defects {
     defect.description == notes.defects[at].description
       and defect.line == notes.defects[at].section.line
       and is_named(draft.parts, defect.section, notes.defects[at].section)
+      and is_placed(defect.span, notes.defects[at].measure, draft.parts[defect.section].length)
   }
+}
+
+spec fn is_placed(span: Span?, measure: Measure?, length: Length?) -> Bool {
+  typed = measure else return span is none
+  span is some(placed)
+    and length is some(it)
+    and placed.low == lower_end(typed, it)
+    and placed.high == upper_end(typed, it)
 }
 
 // No join is lost, made up or turned around. One that was typed twice is there only once.
@@ -161,6 +187,10 @@ fn first_declarations(declarations: [Declaration]) -> Map<Text, Size> {
 
 fn position_of(name: Name, positions: Map<Text, Size>) -> Size {
   positions.get(name.key) else panic("notes with an undeclared name were already refused")
+}
+
+fn length_of(section: Declaration) -> Length {
+  section.length else panic("a measure in a section with no length was already refused")
 }
 
 // Two routes that are typed out in full repeat the joins that they share. That isn't a loop, so
@@ -266,4 +296,35 @@ table misuse(kind: Kind?, role: Role) -> Str? {
   some(:outlet)  | :join_source => "is an outlet, so arrows can only point toward it"
   some(:outlet)  | :traversed   => "is an outlet, and a cam line can only name sections"
   some(:outlet)  | :defective   => "is an outlet, and a defect can only be in a section"
+}
+
+fn misfit_measures(notes: Notes, positions: Map<Text, Size>) -> List<Problem> {
+  problems = notes.defects.filter_map(
+    it => misfit(it.section, [try it.measure], notes.declarations, positions)
+  )
+
+  // A line may name a section twice.
+  Set.of(problems).keys()
+}
+
+// Reports the first of a line's measures that doesn't fit the section with this name. A name that
+// isn't a section's has a problem already.
+fn misfit(
+  name: Name,
+  typed: [Measure],
+  declarations: [Declaration],
+  positions: Map<Text, Size>,
+) -> Problem? {
+  section = declarations[try positions.get(name.key)]
+  if section.kind != :section { return none }
+
+  measure = try typed.first_where(it => not it.fits(section.length))
+  word = (if measure.from == :bottom { "@" } else { "^" }) + measure.span.in_metres()
+  reason = if section.length is some(length) {
+    "is only {in_metres(length)} m long"
+  } else {
+    "has no length; give it one on line {section.name.line}, as in \"s rise =4.5\""
+  }
+
+  Problem { line: name.line, message: "{word} doesn't fit, since {name.text} {reason}" }
 }

@@ -12,7 +12,7 @@ test "a name can be used above its declaration, and in another case" {
   expect plan.parts.map(part => "{part.name.text} {part.is_traversed}")
     == ["pot false", "a true", "b false"]
   expect plan.joins == [Join { from: 1, to: 0, line: 2 }]
-  expect plan.defects == [Defect { section: 1, description: "crack", line: 1 }]
+  expect plan.defects == [Defect { section: 1, span: none, description: "crack", line: 1 }]
 }
 
 test "a repeated join is one join, but its reverse is another" {
@@ -35,5 +35,24 @@ test "an outlet can't be used as a section" {
     "3: pot is an outlet, so arrows can only point toward it",
     "4: pot is an outlet, and a cam line can only name sections",
     "5: pot is an outlet, and a defect can only be in a section",
+  ]
+}
+
+test "a defect's measure is turned into a span above each section's own bottom" {
+  plan = plan_of("d a b ^0.2-0.5: x\nd a @3: x\nd b ^2: x\ns a =3\ns b =2")
+  expect plan.defects.map(it => it.span?.in_metres()) == ["2.5-2.8", "1.5-1.8", "3", "0"]
+}
+
+test "a defect has to fit each of its sections" {
+  expect errors_in("s a =3\ns b =2\ns c\nd a b b ^1-2.01: x\nd c @0: x") == [
+    "4: ^1-2.01 doesn't fit, since b is only 2 m long",
+    `5: @0 doesn't fit, since c has no length; give it one on line 3, as in "s rise =4.5"`,
+  ]
+}
+
+test "a name that isn't a section's gets no second error for its measure" {
+  expect errors_in("o pot\nd pot x @1: crack") == [
+    "2: pot is an outlet, and a defect can only be in a section",
+    "2: x isn't declared as a section or an outlet",
   ]
 }

@@ -69,15 +69,30 @@ spec fn section_lines(draft: Plan, at: Int, margin: [u8]) -> [[[u8]]] {
   exits = exits_from(draft.joins, at).map(to => draft.parts.get(to)?.name.text else "")
   [[wall + " " + part.name.text, label + length, part.description]]
     + (if exits.size > 1 { [[wall, "  ↑ SPLITS", "into " + exits.join(", ")]] } else { [] })
-    + defects_in(draft.defects, at).map(defect => [wall, "  ✗ DEFECT", defect])
+    + findings_in(draft, at).map(finding => finding_line(finding, wall))
+}
+
+spec fn finding_line(finding: Finding, wall: [u8]) -> [[u8]] {
+  match finding {
+    :defect(none, description) => [wall, "  ✗ DEFECT", description]
+    :defect(some(span), description) => [
+      wall,
+      "  ✗ DEFECT " + span_text(span) + " m up",
+      description,
+    ]
+  }
+}
+
+spec fn findings_in(draft: Plan, section: Int) -> [Finding] {
+  defects_in(draft.defects, section).sorted_by(finding => finding.rank())
 }
 
 spec fn exits_from(joins: [plan.Join], section: Int) -> [Size] {
   joins.filter(join => join.from == section).map(join => join.to)
 }
 
-spec fn defects_in(defects: [plan.Defect], section: Int) -> [Text] {
-  defects.filter(defect => defect.section == section).map(defect => defect.description)
+spec fn defects_in(defects: [plan.Defect], section: Int) -> [Finding] {
+  defects.filter(it => it.section == section).map(it => Finding.defect(it.span, it.description))
 }
 
 spec fn drawn_sections(rows: [Row]) -> [Size] {

@@ -21,7 +21,10 @@ pub fn Survey.from_notes(input: [u8]) -> Survey {
   // Good notes are never refused, and bad ones always are.
   claim if notation.parse(input) returns notes {
     succeeds
-      == (plan.has_good_names(notes) and plan.resolve(notes) returns draft and is_sound(draft))
+      == (plan.has_good_names(notes)
+        and plan.has_good_measures(notes)
+        and plan.resolve(notes) returns draft
+        and is_sound(draft))
   }
 
   // A refusal always comes with a reason.
