@@ -8,6 +8,8 @@ pub type Length = Centimetres where it > 0
 // A stretch, or a point if its ends are equal.
 pub data Span { low: Centimetres, high: Centimetres } where low <= high
 
+pub type Stretch = Span where it.low < it.high
+
 pub type End = bottom | top
 
 // A point or a stretch as it was typed, measured from one end of a section.
