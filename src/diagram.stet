@@ -1,19 +1,21 @@
 // Draws a survey from each outlet down, as it stands in the building.
 import graph
 import unicode
-import ./measures { Span, in_metres, metres_text, span_text }
+import ./measures { Span, Stretch, in_metres, metres_text, span_text }
 import ./plan { Plan }
 import ./routes
 import ./survey { Survey }
 
 part reading, proofs/diagram
 
-table Inspection | wall: Str | label: Str {
-  inspected      | "█"       | "inspected"
-  not_inspected  | "░"       | "NOT INSPECTED"
+table Inspection   | wall: Str | label: Str {
+  inspected        | "█"       | "inspected"
+  partly_inspected | "▒"       | "PARTLY INSPECTED"
+  not_inspected    | "░"       | "NOT INSPECTED"
 }
 
 fn inspection(part: plan.Part) -> Inspection {
+  if part.is_partly_inspected() { return :partly_inspected }
   if part.is_traversed { :inspected } else { :not_inspected }
 }
 
@@ -26,13 +28,14 @@ type Item =
   | gap   // A side branch has ended, and the flue on its left carries on.
 
 // What's listed below a section's own line.
-type Finding = defect(span: Span?, description: Text)
+type Finding = defect(span: Span?, description: Text) | missed(Stretch)
 
 // Defects with no position come first, and the rest follow from the top down.
 fn Finding.rank(self) -> (Int, Int, Int) {
   match self {
     :defect(none, _) => (0, 0, 0)
     :defect(some(span), _) => (1, -span.high, -span.low)
+    :missed(stretch) => (1, -stretch.high, -stretch.low)
   }
 }
 
@@ -71,7 +74,14 @@ fn Layout.new(draft: Plan) -> Layout {
     findings[defect.section].push(:defect(defect.span, defect.description))
   }
 
-  for edit found in findings { found.sort_by(finding => finding.rank()) }
+  for at, part in draft.parts {
+    // A section that was wholly missed says so on its own line.
+    if part.is_traversed and part.coverage is some(pooled) {
+      for stretch in pooled.missed { findings[at].push(:missed(stretch)) }
+    }
+
+    findings[at].sort_by(finding => finding.rank())
+  }
 
   Layout { plan: draft, branches: ordered_branches(draft), exits, findings }
 }
@@ -203,22 +213,23 @@ fn Layout.section_cells(self, at: Size, margin: Str) -> List<List<Text>> {
   state = inspection(part)
   wall = margin + state.wall
   var label: Text = state.label
-  if part.length is some(length) { label += ", {in_metres(length)} m" }
+  if part.coverage is some(pooled) { label += ", {in_metres(pooled.length)} m" }
   var lines: List<List<Text>> = [["{wall} {part.name.text}", label, part.description]]
   if @exits[at].size > 1 {
     lines.push([wall, "  ↑ SPLITS", "into {@plan.names(@exits[at]).join(", ")}"])
   }
 
-  for finding in @findings[at] { lines.push(finding.cells(wall)) }
+  for finding in @findings[at] { lines.push(finding.cells(margin, wall)) }
   lines
 }
 
-fn Finding.cells(self, wall: Str) -> List<Text> {
-  claim result == finding_line(self, wall)
+fn Finding.cells(self, margin: Str, wall: Str) -> List<Text> {
+  claim result == finding_line(self, margin, wall)
 
   match self {
     :defect(none, description) => [wall, "  ✗ DEFECT", description]
     :defect(some(span), description) => [wall, "  ✗ DEFECT {span.in_metres()} m up", description]
+    :missed(stretch) => ["{margin}░", "  NOT INSPECTED {stretch.in_metres()} m up"]
   }
 }
 
@@ -229,26 +240,24 @@ fn Layout.tally(self, sections: [Size]) -> Text {
   claim if sections.any(at => not @plan.parts[at].is_traversed) { result.contains("NOT INSPECTED") }
 
   unseen = sections.count(at => not @plan.parts[at].is_traversed)
-  defects = sections.sum(at => @findings[at].size)
-  coverage = if unseen > 0 { "{unseen.with_commas()} NOT INSPECTED" } else { "all inspected" }
-  "{sections.size.with_noun("section", "sections")}, {coverage}, "
-    + "{defects.with_noun("defect", "defects")} recorded"
+  partly_seen = sections.count(at => @plan.parts[at].is_partly_inspected())
+  defects = sections.sum(at => @findings[at].count(finding => finding is :defect(_, _)))
+  var line = sections.size.with_noun("section", "sections")
+  if unseen > 0 { line += ", {unseen.with_commas()} NOT INSPECTED" }
+  if partly_seen > 0 { line += ", {partly_seen.with_commas()} PARTLY INSPECTED" }
+  if unseen + partly_seen == 0 { line += ", all inspected" }
+  "{line}, {defects.with_noun("defect", "defects")} recorded"
 }
 
 // Returns a whole line, or nothing if no section has a length.
 fn Layout.tally_metres(self, sections: [Size]) -> Text {
   claim result == metres_line(@plan, sections)
 
-  unmeasured = sections.count(at => @plan.parts[at].length is none)
+  unmeasured = sections.count(at => @plan.parts[at].coverage is none)
   if unmeasured == sections.size { return "" }
 
-  measured = sections.sum(at => Int(@plan.parts[at].length else 0))
-  seen = sections.sum(at => if @plan.parts[at].is_traversed {
-    Int(@plan.parts[at].length else 0)
-  } else {
-    0
-  })
-
+  measured = sections.sum(at => Int(@plan.parts[at].coverage?.length else 0))
+  seen = sections.sum(at => @plan.parts[at].coverage?.centimetres_seen() else 0)
   var line = "{in_metres(seen)} m seen of {in_metres(measured)} m measured"
   if unmeasured > 0 {
     line += ", {unmeasured.with_noun("section", "sections")} not measured"

@@ -15,6 +15,9 @@ pub type End = bottom | top
 // A point or a stretch as it was typed, measured from one end of a section.
 pub data Measure { from: End, span: Span }
 
+// Where the camera went, which is never just a point.
+pub type Run = Measure where it.span.low < it.span.high
+
 pub fn Measure.fits(self, length: Length?) -> Bool { length is some(it) and @span.high <= it }
 
 pub fn Measure.above_bottom(self, length: Length) -> Span {

@@ -5,7 +5,7 @@
 // Nothing here looks a name up, so a line may mention a name that's declared further down.
 import printf
 import unicode
-import ./measures { Centimetres, Length, Measure, Span }
+import ./measures { Centimetres, Length, Measure, Run, Span }
 import ./problems { BadNotes, Problem }
 
 // One mention of an outlet or a section. Two mentions mean the same thing if their keys are equal.
@@ -20,12 +20,15 @@ pub data Declaration { name: Name, kind: Kind, length: Length?, description: Tex
 // Smoke passes from `from` into `to`.
 pub data JoinNote { from: Name, to: Name }
 
+// With no runs, the camera saw the whole section.
+pub data CamNote { section: Name, runs: List<Run> }
+
 pub data DefectNote { section: Name, measure: Measure?, description: Text }
 
 pub data Notes {
   declarations: List<Declaration> = [],
   joins: List<JoinNote> = [],
-  traversals: List<Name> = [],
+  traversals: List<CamNote> = [],
   defects: List<DefectNote> = [],
 }
 
@@ -95,8 +98,8 @@ fn Notes.add_line(edit self, bytes: [u8], line: Int) {
     :join => @joins.append(parse_joins(rest, line))
     :cam => {
       (names, words) = names_and_measures(rest, line, keyword)
-      if not words.is_empty() { fail BadLine { message: "a cam line takes no measures" } }
-      @traversals.append(names)
+      runs = words.map(word => parse_run(word))
+      for section in take names { @traversals.push(CamNote { section, runs }) }
     }
     :defect => {
       if looks_blank(text) {
@@ -244,6 +247,12 @@ fn parse_defect_measure(words: [Text]) -> Measure? {
   }
 
   parse_measure(word)
+}
+
+fn parse_run(word: Str) -> Run {
+  Run.of(parse_measure(word)) else fail BadLine {
+    message: "\"{word}\" is a point, and a cam line takes stretches, as in \"c rise @0-1.2\"",
+  }
 }
 
 // Reads a point such as "@1.2", or a stretch such as "^0.2-0.5".

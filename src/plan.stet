@@ -1,13 +1,24 @@
 // Looks up the names in the notes. The result says what the inspector meant, but not yet whether
 // that's a survey that can be accepted.
-import ./measures { Length, Measure, Span, in_metres, lower_end, upper_end }
-import ./notation { Declaration, DefectNote, JoinNote, Kind, Name, Notes }
+import ./coverage { Coverage }
+import ./measures { Length, Measure, Span, Stretch, in_metres, lower_end, upper_end }
+import ./notation { CamNote, Declaration, DefectNote, JoinNote, Kind, Name, Notes }
 import ./problems { BadNotes, Problem }
 
 part proofs/plan
 
 // An outlet or a section. Joins and defects refer to a part by its position in the plan.
-pub data Part { name: Name, kind: Kind, description: Text, length: Length?, is_traversed: Bool }
+pub data Part {
+  name: Name,
+  kind: Kind,
+  description: Text,
+  is_traversed: Bool,   // The camera went through some or all of it.
+  coverage: Coverage?,  // This is none if it has no length.
+}
+
+pub fn Part.is_partly_inspected(self) -> Bool {
+  @is_traversed and @coverage is some(it) and not it.missed.is_empty()
+}
 
 // Smoke passes from `from` into `to`.
 pub data Join { from: Size, to: Size, line: Int }
@@ -63,14 +74,18 @@ pub fn resolve(notes: Notes) -> Plan {
     + misfit_measures(notes, positions)
   if not problems.is_empty() { fail BadNotes(problems) }
 
-  traversed = Set.of(notes.traversals.map(name => name.key))
+  traversed = Set.of(notes.traversals.map(cam => cam.section.key))
+  runs = pooled_runs(notes, positions)
   Plan {
-    parts: notes.declarations.map(it => Part {
-      name: it.name,
-      kind: it.kind,
-      description: it.description,
-      length: it.length,
-      is_traversed: traversed.has(it.name.key),
+    parts: List.filled_by(notes.declarations.size, at => {
+      it = notes.declarations[at]
+      Part {
+        name: it.name,
+        kind: it.kind,
+        description: it.description,
+        is_traversed: traversed.has(it.name.key),
+        coverage: it.length.map(length => Coverage(length, runs[at])),
+      }
     }),
     joins: distinct_joins(notes.joins, positions),
     defects: notes.defects.map(it => {
@@ -88,7 +103,7 @@ pub spec fn has_good_names(notes: Notes) -> Bool {
     and notes.joins.all(
       join => is_declared(notes, join.to, :section) or is_declared(notes, join.to, :outlet)
     )
-    and notes.traversals.all(name => is_declared(notes, name, :section))
+    and notes.traversals.all(cam => is_declared(notes, cam.section, :section))
     and notes.defects.all(defect => is_declared(notes, defect.section, :section))
 }
 
@@ -104,9 +119,10 @@ spec fn is_declared(notes: Notes, name: Name, kind: Kind) -> Bool {
 
 // Whether each point and stretch is in a section that has a length, and stays within that.
 pub spec fn has_good_measures(notes: Notes) -> Bool {
-  every defect in notes.defects {
-    if defect.measure is some(measure) { has_room(notes, defect.section, measure) }
-  }
+  notes.traversals.all(cam => cam.runs.all(run => has_room(notes, cam.section, run)))
+    and every defect in notes.defects {
+      if defect.measure is some(measure) { has_room(notes, defect.section, measure) }
+    }
 }
 
 spec fn has_room(notes: Notes, name: Name, measure: Measure) -> Bool {
@@ -127,10 +143,29 @@ spec fn has_parts_of(draft: Plan, notes: Notes) -> Bool {
     part.name == notes.declarations[at].name
       and part.kind == notes.declarations[at].kind
       and part.description == notes.declarations[at].description
-      and part.length == notes.declarations[at].length
-      and part.is_traversed == notes.traversals.any(name => name.key == part.name.key)
+      and part.coverage?.length == notes.declarations[at].length
+      and part.is_traversed == notes.traversals.any(cam => cam.section.key == part.name.key)
+      and has_coverage_of(part, notes)
       and every earlier in 0..at { draft.parts[earlier].name.key != part.name.key }
   }
+}
+
+// A centimetre counts as seen exactly when some cam line says that it was.
+spec fn has_coverage_of(part: Part, notes: Notes) -> Bool {
+  pooled = part.coverage else return true
+  every centimetre in 0..pooled.length {
+    pooled.has_seen(centimetre)
+      == is_filmed(notes.traversals, part.name.key, pooled.length, centimetre)
+  }
+}
+
+pub spec fn is_filmed(cams: [CamNote], key: [u8], length: Int, centimetre: Int) -> Bool {
+  cams.any(cam => cam.section.key == key and shows(cam, length, centimetre))
+}
+
+spec fn shows(cam: CamNote, length: Int, centimetre: Int) -> Bool {
+  cam.runs.is_empty()
+    or cam.runs.any(run => lower_end(run, length) <= centimetre < upper_end(run, length))
 }
 
 // No defect is lost, made up, or moved along its section or to one with another name.
@@ -139,7 +174,11 @@ spec fn has_defects_of(draft: Plan, notes: Notes) -> Bool {
     defect.description == notes.defects[at].description
       and defect.line == notes.defects[at].section.line
       and is_named(draft.parts, defect.section, notes.defects[at].section)
-      and is_placed(defect.span, notes.defects[at].measure, draft.parts[defect.section].length)
+      and is_placed(
+        defect.span,
+        notes.defects[at].measure,
+        draft.parts[defect.section].coverage?.length,
+      )
   }
 }
 
@@ -191,6 +230,19 @@ fn position_of(name: Name, positions: Map<Text, Size>) -> Size {
 
 fn length_of(section: Declaration) -> Length {
   section.length else panic("a measure in a section with no length was already refused")
+}
+
+// For each part that has a length, what its cam lines say that the camera saw.
+fn pooled_runs(notes: Notes, positions: Map<Text, Size>) -> List<List<Stretch>> {
+  var runs = List.filled(notes.declarations.size, List<Stretch>())
+  for cam in notes.traversals {
+    at = position_of(cam.section, positions)
+    length = notes.declarations[at].length else continue
+    if cam.runs.is_empty() { runs[at].push(Span { low: 0, high: length }) }
+    for run in cam.runs { runs[at].push(run.above_bottom(length)) }
+  }
+
+  runs
 }
 
 // Two routes that are typed out in full repeat the joins that they share. That isn't a loop, so
@@ -273,7 +325,7 @@ fn mentions(notes: Notes) -> List<(Name, Role)> {
     result.has((join.from, :join_source)) and result.has((join.to, :join_target))
   }
 
-  claim every name in notes.traversals { result.has((name, :traversed)) }
+  claim every cam in notes.traversals { result.has((cam.section, :traversed)) }
   claim every defect in notes.defects { result.has((defect.section, :defective)) }
   claim every it in result { is_mentioned(notes, it.0, it.1) }
 
@@ -283,7 +335,7 @@ fn mentions(notes: Notes) -> List<(Name, Role)> {
     found.push((join.to, :join_target))
   }
 
-  for name in notes.traversals { found.push((name, :traversed)) }
+  for cam in notes.traversals { found.push((cam.section, :traversed)) }
   for defect in notes.defects { found.push((defect.section, :defective)) }
   found
 }
@@ -299,9 +351,12 @@ table misuse(kind: Kind?, role: Role) -> Str? {
 }
 
 fn misfit_measures(notes: Notes, positions: Map<Text, Size>) -> List<Problem> {
-  problems = notes.defects.filter_map(
-    it => misfit(it.section, [try it.measure], notes.declarations, positions)
+  problems = notes.traversals.filter_map(
+    it => misfit(it.section, it.runs, notes.declarations, positions)
   )
+    + notes.defects.filter_map(
+      it => misfit(it.section, [try it.measure], notes.declarations, positions)
+    )
 
   // A line may name a section twice.
   Set.of(problems).keys()
@@ -315,6 +370,8 @@ fn misfit(
   declarations: [Declaration],
   positions: Map<Text, Size>,
 ) -> Problem? {
+  if typed.is_empty() { return none }  // This saves looking the name up.
+
   section = declarations[try positions.get(name.key)]
   if section.kind != :section { return none }
 

@@ -56,3 +56,10 @@ test "a name that isn't a section's gets no second error for its measure" {
     "2: x isn't declared as a section or an outlet",
   ]
 }
+
+test "a cam line gets one error for each section that its stretches don't fit" {
+  expect errors_in("s a =3\ns b =2\ns c\nc a b c\nc a b c @0-1 ^0-2.5 @2-3") == [
+    "5: ^0-2.5 doesn't fit, since b is only 2 m long",
+    `5: @0-1 doesn't fit, since c has no length; give it one on line 3, as in "s rise =4.5"`,
+  ]
+}

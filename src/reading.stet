@@ -59,20 +59,28 @@ spec fn row_lines(draft: Plan, row: Row) -> [[[u8]]] {
   }
 }
 
-// A section's own line says whether the camera went through it. Then come where it splits to, if
-// it does, and each of its defects.
+// A section's own line says how much of it the camera saw, and any length. Then come where it
+// splits to, if it does, and each of its defects and missed stretches.
 spec fn section_lines(draft: Plan, at: Int, margin: [u8]) -> [[[u8]]] {
   part = draft.parts.get(at) else return []
-  wall = margin + if part.is_traversed { "█" } else { "░" }
-  label = if part.is_traversed { "inspected" } else { "NOT INSPECTED" }
-  length = if part.length is some(it) { ", " + metres_text(it) + " m" } else { "" }
+  is_partial = not gaps_in(draft, at).is_empty()
+  wall = margin + if is_partial { "▒" } else if part.is_traversed { "█" } else { "░" }
+  label = if is_partial {
+    "PARTLY INSPECTED"
+  } else if part.is_traversed {
+    "inspected"
+  } else {
+    "NOT INSPECTED"
+  }
+
+  length = if part.coverage is some(it) { ", " + metres_text(it.length) + " m" } else { "" }
   exits = exits_from(draft.joins, at).map(to => draft.parts.get(to)?.name.text else "")
   [[wall + " " + part.name.text, label + length, part.description]]
     + (if exits.size > 1 { [[wall, "  ↑ SPLITS", "into " + exits.join(", ")]] } else { [] })
-    + findings_in(draft, at).map(finding => finding_line(finding, wall))
+    + findings_in(draft, at).map(finding => finding_line(finding, margin, wall))
 }
 
-spec fn finding_line(finding: Finding, wall: [u8]) -> [[u8]] {
+spec fn finding_line(finding: Finding, margin: [u8], wall: [u8]) -> [[u8]] {
   match finding {
     :defect(none, description) => [wall, "  ✗ DEFECT", description]
     :defect(some(span), description) => [
@@ -80,11 +88,19 @@ spec fn finding_line(finding: Finding, wall: [u8]) -> [[u8]] {
       "  ✗ DEFECT " + span_text(span) + " m up",
       description,
     ]
+    :missed(stretch) => [margin + "░", "  NOT INSPECTED " + span_text(stretch) + " m up"]
   }
 }
 
 spec fn findings_in(draft: Plan, section: Int) -> [Finding] {
-  defects_in(draft.defects, section).sorted_by(finding => finding.rank())
+  gaps = gaps_in(draft, section).map(stretch => Finding.missed(stretch))
+  (defects_in(draft.defects, section) + gaps).sorted_by(finding => finding.rank())
+}
+
+// The stretches that the camera missed, in a section that it went into.
+spec fn gaps_in(draft: Plan, section: Int) -> [Stretch] {
+  part = draft.parts.get(section) else return []
+  if part.is_traversed and part.coverage is some(pooled) { pooled.missed } else { [] }
 }
 
 spec fn exits_from(joins: [plan.Join], section: Int) -> [Size] {
@@ -101,11 +117,13 @@ spec fn drawn_sections(rows: [Row]) -> [Size] {
 
 spec fn totals(draft: Plan, sections: [Size]) -> [u8] {
   unseen = sections.count(at => draft.parts.get(at)?.is_traversed != true)
+  partly_seen = sections.count(at => not gaps_in(draft, at).is_empty())
   defects = sections.sum(at => defects_in(draft.defects, at).size)
   decimal_with_commas(sections.size)
     + (if sections.size == 1 { " section, " } else { " sections, " })
-    + (if unseen == 0 { "all inspected" } else { decimal_with_commas(unseen) + " NOT INSPECTED" })
-    + ", "
+    + (if unseen == 0 { "" } else { decimal_with_commas(unseen) + " NOT INSPECTED, " })
+    + (if partly_seen == 0 { "" } else { decimal_with_commas(partly_seen) + " PARTLY INSPECTED, " })
+    + (if unseen == 0 and partly_seen == 0 { "all inspected, " } else { "" })
     + decimal_with_commas(defects)
     + (if defects == 1 { " defect" } else { " defects" })
     + " recorded"
@@ -113,7 +131,7 @@ spec fn totals(draft: Plan, sections: [Size]) -> [u8] {
 
 // Only the sections that have a length are added up, and the line says how many others there are.
 spec fn metres_line(draft: Plan, sections: [Size]) -> [u8] {
-  unmeasured = sections.count(at => draft.parts.get(at)?.length is none)
+  unmeasured = sections.count(at => draft.parts.get(at)?.coverage is none)
   if unmeasured == sections.size { return "" }
 
   metres_text(sections.sum(at => centimetres_seen(draft, at)))
@@ -126,10 +144,13 @@ spec fn metres_line(draft: Plan, sections: [Size]) -> [u8] {
     + "\n"
 }
 
-spec fn centimetres_measured(draft: Plan, at: Int) -> Int { draft.parts.get(at)?.length else 0 }
+spec fn centimetres_measured(draft: Plan, at: Int) -> Int {
+  draft.parts.get(at)?.coverage?.length else 0
+}
 
 spec fn centimetres_seen(draft: Plan, at: Int) -> Int {
-  if draft.parts.get(at)?.is_traversed == true { centimetres_measured(draft, at) } else { 0 }
+  pooled = draft.parts.get(at)?.coverage else return 0
+  range_list(0, pooled.length).count(centimetre => pooled.has_seen(centimetre))
 }
 
 // Whether the rows show just the joins that are below the outlet.

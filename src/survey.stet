@@ -1,14 +1,15 @@
 // Decides whether notes are accepted. Only this module can make a Survey.
 import ./loops
+import ./measures { Span }
 import ./notation
 import ./plan { Plan }
 import ./problems { BadNotes, Problem }
 import ./routes
 
 pub type Survey { pub readonly plan: Plan }
-  // Every defect is in a section that the camera went through.
+  // Every defect is in a section that the camera went through, at a spot that it saw.
   claim every defect in @plan.defects {
-    @plan.parts.get(defect.section) is some(part) and part.kind == :section and part.is_traversed
+    @plan.parts.get(defect.section) is some(part) and is_in_view(part, defect.span)
   }
   // Every section leads to an outlet.
   claim every part in 0..@plan.parts.size { routes.leads_to_outlet(@plan, part) }
@@ -37,7 +38,9 @@ pub fn Survey.from_notes(input: [u8]) -> Survey {
 
   // Nobody is told of a defect in a section that no cam line names.
   claim if succeeds and notation.parse(input) returns notes {
-    every defect in notes.defects { notes.traversals.any(name => name.key == defect.section.key) }
+    every defect in notes.defects {
+      notes.traversals.any(cam => cam.section.key == defect.section.key)
+    }
   }
 
   accept(plan.resolve(notation.parse(input)))
@@ -49,8 +52,16 @@ spec fn is_sound(draft: Plan) -> Bool {
     and loops.has_no_loop(draft.joins)
     and (every part in 0..draft.parts.size { routes.leads_to_outlet(draft, part) })
     and every defect in draft.defects {
-      draft.parts.get(defect.section) is some(part) and part.kind == :section and part.is_traversed
+      draft.parts.get(defect.section) is some(part) and is_in_view(part, defect.span)
     }
+}
+
+// A defect with no position could be anywhere, so the camera has to have seen the whole section.
+spec fn is_in_view(part: plan.Part, span: Span?) -> Bool {
+  if part.kind != :section or not part.is_traversed { return false }
+
+  pooled = part.coverage else return true
+  pooled.has_seen_all(span else Span { low: 0, high: pooled.length })
 }
 
 fn accept(take draft: Plan) -> Survey {
@@ -68,13 +79,23 @@ fn accept(take draft: Plan) -> Survey {
 }
 
 fn unseen_defects(draft: Plan) -> List<Problem> {
-  draft.defects.filter(defect => not can_have_defects(draft.parts[defect.section])).map(defect => {
-    name = draft.parts[defect.section].name.text
-    Problem {
-      line: defect.line,
-      message: "{name} has a defect, but no cam line says that the camera went through it",
-    }
+  draft.defects.filter_map(defect => {
+    part = draft.parts[defect.section]
+    reason = try why_unseen(part, defect.span)
+    Problem { line: defect.line, message: "{part.name.text} has a defect{reason}" }
   })
 }
 
-fn can_have_defects(part: plan.Part) -> Bool { part.kind == :section and part.is_traversed }
+// Returns the end of a sentence about the defect, or none if the camera saw where it is.
+fn why_unseen(part: plan.Part, span: Span?) -> Text? {
+  claim (result is none) == is_in_view(part, span)
+
+  if part.kind != :section or not part.is_traversed {
+    return ", but no cam line says that the camera went through it"
+  }
+
+  pooled = try part.coverage
+  missed = try pooled.first_in_the_way(span else Span { low: 0, high: pooled.length })
+  place = if span is some(it) { "{it.in_metres()} m up" } else { "with no position" }
+  " {place}, but the camera missed {missed.in_metres()} m up"
+}

@@ -89,3 +89,36 @@ test "a long flue whose every section is also joined to the outlet doesn't flood
   expect errors.size == 999
   expect errors.sum(error => error.size) < 20 * notes.size
 }
+
+// The camera missed 0-0.5, 1.2-3.7 and 4-4.5.
+const rise = "o pot\ns rise =4.5\nj rise > pot\nc rise @0.5-1 ^0.5-0.8\nc rise @1-1.2\n"
+
+test "a defect is accepted within what the camera saw, ends included, across runs that touch" {
+  expect errors_in(rise + "d rise {each("@0.5", "@1.2", "@0.5-1.2", "^0.5-0.8")}: crack").is_empty()
+}
+
+test "a defect that the camera didn't wholly see gets the lowest missed stretch in its way" {
+  (measure, place, missed) = each(
+    ("", "with no position", "0-0.5"),
+    ("@0", "0 m up", "0-0.5"),
+    ("^0", "4.5 m up", "4-4.5"),
+    ("@1.21", "1.21 m up", "1.2-3.7"),
+    ("@0.5-4.5", "0.5-4.5 m up", "1.2-3.7"),
+    ("@1.2-3.7", "1.2-3.7 m up", "1.2-3.7"),
+    ("@3.7-4.01", "3.7-4.01 m up", "4-4.5"),
+  )
+  expect errors_in(rise + "d rise {measure}: crack")
+    == ["6: rise has a defect {place}, but the camera missed {missed} m up"]
+}
+
+test "a position doesn't get a defect into a section that the camera never entered" {
+  expect errors_in("o pot\ns a =2\nj a > pot\nd a {each("@0", "@1", "^0")}: crack")
+    == ["4: a has a defect, but no cam line says that the camera went through it"]
+}
+
+test "a measure that doesn't fit is reported with the names, and before an unseen defect" {
+  expect errors_in(rise + "d rise: soot\nd rise @5: crack\nc x") == [
+    "7: @5 doesn't fit, since rise is only 4.5 m long",
+    "8: x isn't declared as a section or an outlet",
+  ]
+}
