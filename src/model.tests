@@ -13,8 +13,61 @@ const outlet_count = 2
 data House {
   part_count: Int,
   joins: Set<(Int, Int)> = Set(),
-  traversed: Set<Int> = Set(),
+  lengths: Map<Int, Int> = Map(),  // In centimetres.
+  traversed: Set<Int> = Set(),     // The sections on a cam line with no stretch.
+  runs: List<(Int, Mark)> = [],
   defects: List<Int> = [],
+  defect_marks: Map<Int, Mark> = Map(),  // By the defect's place in the list.
+}
+
+// A point or a stretch, in centimetres from the bottom, and the end that it's typed from.
+data Mark { low: Int, high: Int, is_typed_from_top: Bool = false }
+
+fn metres(centimetres: Int) -> Text {
+  (F64(centimetres) / 100.0).to_fixed(2).without_trailing_zeros()
+}
+
+fn Mark.text(self) -> Text {
+  if @low == @high { metres(@low) } else { "{metres(@low)}-{metres(@high)}" }
+}
+
+fn Mark.typed(self, length: Int) -> Text {
+  from_top = Mark { low: length - @high, high: length - @low }
+  if @is_typed_from_top { "^{from_top.text()}" } else { "@{@text()}" }
+}
+
+// The model looks at every half centimetre, so it sees a gap between two neighboring marks.
+fn Mark.halves(self) -> List<Int> { List.filled_by(2 * (@high - @low) + 1, at => 2 * @low + at) }
+
+fn House.is_entered(self, section: Int) -> Bool {
+  @traversed.has(section) or @runs.any(run => run.0 == section)
+}
+
+fn House.has_seen(self, section: Int, half: Int) -> Bool {
+  @traversed.has(section)
+    or @runs.any(((it, run)) => it == section and 2 * run.low <= half <= 2 * run.high)
+}
+
+// What the camera missed of a section that it entered, from the bottom up.
+fn House.gaps(self, section: Int) -> List<Mark> {
+  length = @lengths.get(section) else return []
+  if not @is_entered(section) { return [] }
+
+  Mark { low: 0, high: length }.halves()
+    .split_where(half => @has_seen(section, half))
+    .filter(gap => not gap.is_empty())
+    .map(gap => Mark { low: gap[0] / 2, high: (gap[gap.size - 1] + 1) / 2 })
+}
+
+// How the error for a defect has to end, if it gets one.
+fn House.objection(self, defect: Int) -> Text? {
+  section = @defects[defect]
+  if not @is_entered(section) { return "went through it" }
+
+  mark = @defect_marks.get(defect) else Mark { low: 0, high: try @lengths.get(section) }
+  half = try mark.halves().first_where(half => not @has_seen(section, half))
+  gap = @gaps(section).first_where(gap => gap.halves().has(half)) else panic("it's in a gap")
+  "missed {gap.text()} m up"
 }
 
 fn House.sections(self) -> List<Int> {
@@ -51,6 +104,7 @@ fn House.single_lines(self, edit rng: Rng) -> List<Line> {
   var lines = List.filled_by(@part_count, part => Line {
     keyword: if part < outlet_count { :outlet } else { :section },
     groups: [[part]],
+    measures: if @lengths.get(part) is some(length) { ["={metres(length)}"] } else { [] },
     text: @description(part),
   })
 
@@ -63,8 +117,22 @@ fn House.single_lines(self, edit rng: Rng) -> List<Line> {
     lines.push(Line { keyword: :cam, groups: [[section]] })
   }
 
+  for (section, run) in @runs {
+    measures: List<Text> = [run.typed(@lengths[section])]
+    line = Line { keyword: :cam, groups: [[section]], measures }
+    if rng.chance(0.5)
+        and lines.find_last_where(it => it.groups == line.groups and it.keyword == :cam) is some(at)
+        and not lines[at].measures.is_empty() {
+      lines[at].measures += measures
+    } else {
+      lines.push(line)
+    }
+  }
+
   for at, section in @defects {
-    lines.push(Line { keyword: :defect, groups: [[section]], text: defect_text(at) })
+    var line = Line { keyword: :defect, groups: [[section]], text: defect_text(at) }
+    if @defect_marks.get(at) is some(mark) { line.measures.push(mark.typed(@lengths[section])) }
+    lines.push(line)
   }
 
   lines
@@ -112,31 +180,63 @@ fn House.facts_below(self, outlet: Int) -> List<Text> {
   below = @leading_to([outlet])
   var facts = @joins.filter(((_, to)) => below.has(to)).map(((from, to)) => "p{from} feeds p{to}")
   for section in @sections().filter(it => below.has(it)) {
-    state = if @traversed.has(section) { "█ inspected" } else { "░ NOT INSPECTED" }
+    var state: Text = if @is_entered(section) { "█ inspected" } else { "░ NOT INSPECTED" }
+    for gap in @gaps(section) {
+      state = "▒ PARTLY INSPECTED"
+      facts.push("p{section} is NOT INSPECTED {gap.text()} m up")
+    }
+
+    if @lengths.get(section) is some(length) { state += ", {metres(length)} m" }
     facts.push("p{section} is {state}: {@description(section)}")
     exits = @joins.filter(((from, _)) => from == section).map(join => join.1).sorted()
     if exits.size > 1 { facts.push("p{section} splits into {exits}") }
   }
 
   for at, section in @defects {
-    if below.has(section) { facts.push("p{section} has {defect_text(at)}") }
+    place = if @defect_marks.get(at) is some(mark) { " {mark.text()} m up" } else { "" }
+    if below.has(section) { facts.push("p{section} has {defect_text(at)}{place}") }
   }
 
   facts.sorted()
 }
 
-// The last line of an outlet's diagram.
-fn House.totals_below(self, outlet: Int) -> Text {
+// The last lines of an outlet's diagram.
+fn House.totals_below(self, outlet: Int) -> List<Text> {
   below = @leading_to([outlet]).keys().filter(part => part != outlet)
-  if below.is_empty() { return "NOT INSPECTED: no section is joined to this outlet" }
+  if below.is_empty() {
+    return ["NOT INSPECTED: no section is joined to this outlet"]
+  }
 
-  missed = below.count(section => not @traversed.has(section))
+  missed = below.count(section => not @is_entered(section))
+  partial = below.count(section => not @gaps(section).is_empty())
   defects = @defects.count(section => below.has(section))
-  [
+  counts: List<Text> = [
     if below.size == 1 { "1 section" } else { "{below.size} sections" },
-    if missed == 0 { "all inspected" } else { "{missed} NOT INSPECTED" },
+    if missed == 0 { "" } else { "{missed} NOT INSPECTED" },
+    if partial == 0 { "" } else { "{partial} PARTLY INSPECTED" },
+    if missed == 0 and partial == 0 { "all inspected" } else { "" },
     if defects == 1 { "1 defect recorded" } else { "{defects} defects recorded" },
-  ].join(", ")
+  ]
+  totals = counts.filter(it => not it.is_empty()).join(", ")
+
+  var measured = 0, seen = 0, unmeasured = below.size
+  for section, length in @lengths {
+    if not below.has(section) { continue }
+    unmeasured -= 1
+    measured += length
+    for centimetre in 0..length {
+      if @has_seen(section, 2 * centimetre + 1) { seen += 1 }
+    }
+  }
+
+  if measured == 0 { return [totals] }
+  ending = match unmeasured {
+    0 => ""
+    1 => ", 1 section not measured"
+    else => ", {unmeasured} sections not measured"
+  }
+
+  [totals, "{metres(seen)} m seen of {metres(measured)} m measured{ending}"]
 }
 
 // Returns the first column of what's left of a line, and the rest. Two spaces end a column.
@@ -145,16 +245,32 @@ fn next_column(text: Str) -> (Str, Str) {
   (column, (rest else "").trim_start())
 }
 
+// The upper and lower ends in a label such as "✗ DEFECT 1-2.5 m up".
+fn ends_in(label: Str) -> List<F64> {
+  ends = label.split_in(ascii_set(" -")).filter_map(word => word.to_float())
+  if ends.is_empty() { [F64.infinity()] } else { [ends[ends.size - 1], ends[0]] }
+}
+
 // Reads the same sentences off a diagram, by following its lines as a person would.
 fn facts_drawn(lines: [Str], outlet: Int) -> List<Text> {
   // The last part that was drawn in each column, and its wall.
   var above: List<Text> = ["p{outlet}"], wall = "", facts = List<Text>()
+  var previous_ends = ends_in("")
   for line in lines {
     var rest = line, column = 0
     while rest.strip_prefix("│  ") is some(inner) { (rest, column) = (inner, column + 1) }
 
     (drawn, labeled) = next_column(rest)
     (label, text) = next_column(labeled)
+
+    // A section's rows go from the top down, after those that have no position.
+    if drawn.words().count() == 2 {
+      previous_ends = ends_in("")
+    } else if not label.is_empty() {
+      expect ends_in(label) <= previous_ends
+      previous_ends = ends_in(label)
+    }
+
     match drawn.words().list()[..] {
       ["│"] => above.truncate(column + 1)
       ["├──┐"] => above.push(above[column])
@@ -167,7 +283,10 @@ fn facts_drawn(lines: [Str], outlet: Int) -> List<Text> {
       [same] if same == wall and label == "↑ SPLITS" => {
         facts.push("{above[column]} splits into {parts_named_in(text).sorted()}")
       }
-      [same] if same == wall and label == "✗ DEFECT" => facts.push("{above[column]} has {text}")
+      [same] if same == wall and label.strip_prefix("✗ DEFECT") is some(place) => {
+        facts.push("{above[column]} has {text}{place}")
+      }
+      ["░"] if wall == "▒" and text.is_empty() => facts.push("{above[column]} is {label}")
       else => panic("a line that doesn't belong in a diagram: {line}")
     }
   }
@@ -232,7 +351,7 @@ fn expect_real_group(house: House, page: Page, problem: Problem) {
 fn expect_right_errors(house: House, page: Page, problems: [Problem]) {
   expect problems.map(problem => problem.line).is_sorted()
 
-  var stranded = List<Int>(), unseen = List<Int>(), looped = Set<(Int, Int)>()
+  var stranded = List<Int>(), unseen = List<Text>(), looped = Set<(Int, Int)>()
   for problem in problems {
     line = page.lines[problem.line]
     if problem.message.contains("a loop:") {
@@ -243,15 +362,23 @@ fn expect_right_errors(house: House, page: Page, problems: [Problem]) {
     } else {
       [section] = parts_named_in(problem.message) else panic("a defect is in one section")
       expect line.keyword == :defect and line.parts().has(section)
-      unseen.push(section)
+      ending = problem.message.cut_text("the camera ").1 else panic("it's about the camera")
+      unseen.push("p{section} {line.text} {ending}")
     }
   }
 
   vented = house.leading_to([0, 1])
   expect looped.is_empty() == not house.has_loop()
   expect stranded.sorted() == house.sections().filter(section => not vented.has(section))
-  expect unseen.sorted()
-    == house.defects.filter(section => not house.traversed.has(section)).sorted()
+
+  var objections = List<Text>()
+  for at, section in house.defects {
+    if house.objection(at) is some(ending) {
+      objections.push("p{section} {defect_text(at)} {ending}")
+    }
+  }
+
+  expect unseen.sorted() == objections.sorted()
 }
 
 fn expect_agreement(house: House, seed: u64) {
@@ -268,9 +395,10 @@ fn expect_agreement(house: House, seed: u64) {
   expect drawings.size == outlet_count
   for outlet, drawing in drawings {
     drawn = drawing.lines()
+    totals = house.totals_below(outlet)
     expect drawn[0] == "▲ OUTLET p{outlet}{house.suffix(outlet)}"
-    expect facts_drawn(drawn[1..drawn.size - 1], outlet) == house.facts_below(outlet)
-    expect drawn[drawn.size - 1] == house.totals_below(outlet)
+    expect facts_drawn(drawn[1..drawn.size - totals.size], outlet) == house.facts_below(outlet)
+    expect drawn.last_items(totals.size).join("\n") == totals.join("\n")
   }
 }
 
@@ -339,6 +467,46 @@ test "houses with several mistakes agree with the model" (steps: List<Step>, see
   var house = House { part_count: 3, joins: Set.of([(2, 0)]) }
   for step in steps { house.apply(step) }
   expect_agreement(house, seed)
+}
+
+// Picks among few places, so that marks often touch, overlap or reach an end.
+fn any_mark(length: Int, edit rng: Rng) -> Mark {
+  places = [0, 1, length / 3, length / 2, length / 2 + 1, length - 1, length]
+  first = places[rng.below(places.size)]
+  second = places[rng.below(places.size)]
+  Mark { low: min(first, second), high: max(first, second), is_typed_from_top: rng.chance(0.5) }
+}
+
+test "measured houses agree with the model, wherever a defect is put" (seed: u64) {
+  var rng = random.new(seed), house = House { part_count: 3, joins: Set.of([(2, 0)]) }
+  for _ in 0..rng.below(5) { _ = house.add_section(u8(rng.below(256))) }
+  if rng.chance(0.5) and house.leading_to([1]).size == 1 { house.joins.add((2, 1)) }
+
+  for section in house.sections() {
+    if rng.chance(0.2) { house.traversed.add(section) }
+    length = rng.choice([1, 2, 30, 105, 300]) else panic("lengths")
+    if rng.chance(0.2) { continue }
+
+    house.lengths[section] = length
+    for _ in 0..rng.below(6) {
+      run = any_mark(length, edit rng)
+      if run.low < run.high { house.runs.push((section, run)) }
+    }
+  }
+
+  expect_agreement(house, seed)
+  for _ in 0..10 {
+    // A defect that's refused is tried on a copy, so the house stays good.
+    var changed = house
+    section = rng.between(outlet_count, house.part_count - 1)
+    changed.defects.push(section)
+    if rng.chance(0.8) and house.lengths.get(section) is some(length) {
+      changed.defect_marks[house.defects.size] = any_mark(length, edit rng)
+    }
+
+    expect_agreement(changed, seed)
+    if changed.objection(house.defects.size) is none { house = changed }
+  }
 }
 
 test "long loops that overlap agree with the model" (seed: u64) {

@@ -185,6 +185,7 @@ test "bytes that aren't printable text are refused, even in a comment" {
 
 test "damaged notes are read or refused, and never hang" (changes: [(u8, u8)]) {
   var input = copy "o é: pot # 1\ns a, b\nj a b > é < c # x\nc a\nd a: crack\n".bytes
+  input.extend("s c =4.5\nc c @0-1.2, ^0-0.8\nd c @1: nest\n")
   for (position, byte) in changes { input[Int(position) % input.size] = byte }
   _ = tasks.isolated(limits: tasks.Limits { cpu: :total(1s) }, () => errors_in(input).size)
 }
@@ -261,6 +262,9 @@ const bad_lines: List<Text> = [
   "d p1 # no: crack",
   "d: crack",
   "d p1: \u{202e}crack",
+  "s p1 =0",
+  "c p1 @1",
+  "d p1 @1 p2: crack",
 ]
 
 test "every bad line is reported, and no good one" (choices: List<typist.Keyword?>, seed: u64) {
@@ -309,6 +313,27 @@ fn all_texts(pieces: [Text], count: Int) -> List<Text> {
   }
 
   texts
+}
+
+// The shapes of a number, with a 9 for each digit.
+const number_shapes: List<Text> = ["9", "99", "999"].flat_map(it => ["{it}", "{it}.9", "{it}.99"])
+
+test "every short word after a sign is read exactly when the notation allows it there" {
+  (start, end) = each(("o a", ""), ("s a", ""), ("j a > b", ""), ("c a", ""), ("d a", ": x"))
+  sign = each("=", "@", "^")
+  for rest in all_texts(["0", "1", ".", "-"], 6) {
+    numbers = rest.split('-').list()
+    is_well_formed = numbers.all(it => number_shapes.has(it.replace("0", "9").replace("1", "9")))
+    values = numbers.filter_map(it => it.to_float())
+    is_allowed = is_well_formed and match (start[..1], sign, values[..]) {
+      ("s", "=", [length]) => length > 0.0
+      ("c" | "d", "@" | "^", [low, high]) => low < high
+      ("d", "@" | "^", [_]) => true
+      else => false
+    }
+
+    expect errors_in("{start} {sign}{rest}{end}").is_empty() == is_allowed
+  }
 }
 
 test "only a # that stands alone can hide any of a line that has names" {

@@ -8,6 +8,7 @@ pub data Line {
   keyword: Keyword,
   groups: List<List<Int>>,
   arrows: List<Arrow> = [],
+  measures: List<Text> = [],
   text: Text = "",
 }
 
@@ -36,7 +37,9 @@ pub fn Line.mirrored(self) -> Line {
 
 // Makes the line say what `single` does too, if it can. That has one name, or one join.
 fn Line.absorb(edit self, single: Line) -> Bool {
-  if @keyword != single.keyword or @text != single.text { return false }
+  if @keyword != single.keyword or @measures != single.measures or @text != single.text {
+    return false
+  }
 
   last = @groups.size - 1
   if @keyword != :join {
@@ -84,13 +87,15 @@ fn padding(edit rng: Rng) -> Text {
   if rng.chance(0.5) { space(edit rng) } else { "" }
 }
 
+fn separator(edit rng: Rng) -> Text {
+  pick(edit rng, [",", ", ", " , ", space(edit rng), space(edit rng)])
+}
+
 // A declaration's names are always in lower case, so a test knows how they have to be shown.
 fn Line.typed_group(self, group: [Int], edit rng: Rng) -> Text {
   var typed = ""
   for at, part in group {
-    if at > 0 {
-      typed += pick(edit rng, [",", ", ", " , ", space(edit rng), space(edit rng)])
-    }
+    if at > 0 { typed += separator(edit rng) }
 
     is_upper = @keyword is not :outlet | :section and rng.chance(0.5)
     typed += if is_upper { "P{part}" } else { "p{part}" }
@@ -109,6 +114,7 @@ pub fn Line.typed(self, edit rng: Rng) -> Text {
     typed += @typed_group(@groups[at + 1], edit rng)
   }
 
+  for measure in @measures { typed += separator(edit rng) + measure }
   if not @text.is_empty() {
     typed += padding(edit rng) + ":" + padding(edit rng) + @text
   } else if rng.chance(0.3) {
