@@ -46,3 +46,39 @@ test "$(wc -c < err)" -lt 100000000
 # Each section is joined only to itself, so it's both a loop and stranded.
 write_notes 'i'
 expect_refused '400,000 errors'
+
+# Every section of the long flue is as long as it can be, and is seen by two runs that overlap.
+awk -v count=$count 'BEGIN {
+  print "o s0"
+  for (i = 1; i <= count; i++) {
+    printf "s s%d =999.99\nj s%d > s%d\n", i, i, i - 1
+    printf "c s%d @0-400 ^499.99-700\nd s%d @500: nest\n", i, i
+  }
+}' > notes
+"$PROGRAM" notes > out
+test "$(grep -c '^░  *NOT INSPECTED 500-999.99 m up$' out)" = $count
+test "$(tail -n 2 out)" = '200,000 sections, 200,000 PARTLY INSPECTED, 200,000 defects recorded
+100,000,000 m seen of 199,998,000 m measured'
+
+# Writes notes in which the camera saw every other centimetre of one section, four times over, with
+# a defect for each run. It's at the run's bottom, and reaches down by the given centimetres.
+write_stripes() {
+  awk -v count=$count -v depth="$1" 'BEGIN {
+    print "o pot\ns a =999.99\nj a > pot"
+    for (i = 0; i < count; i++) {
+      low = i * 7919 % 50000 * 2
+      printf "c a @%.2f-%.2f\n", low / 100, (low + 1) / 100
+      if (depth == 0) printf "d a @%.2f: crack\n", low / 100
+      else if (low > 0) printf "d a @%.2f-%.2f: crack\n", (low - depth) / 100, low / 100
+    }
+  }' > notes
+}
+
+write_stripes 0
+"$PROGRAM" notes > out
+test "$(grep -c '^░' out)" = 49999
+test "$(tail -n 2 out)" = '1 section, 1 PARTLY INSPECTED, 200,000 defects recorded
+500 m seen of 999.99 m measured'
+
+write_stripes 1
+expect_refused '199,996 errors'
