@@ -59,7 +59,7 @@ type Layout {
 }
   claim are_feeders(@branches, @plan)
   claim every at, exits in @exits { exits == exits_from(@plan.joins, at) }
-  claim every at, findings in @findings { findings == findings_in(@plan, at) }
+  claim are_findings(@findings, @plan)
 
 fn Layout.new(draft: Plan) -> Layout {
   claim result.plan == draft
@@ -75,15 +75,27 @@ fn Layout.new(draft: Plan) -> Layout {
   }
 
   for at, part in draft.parts {
-    // A section that was wholly missed says so on its own line.
-    if part.is_traversed and part.coverage is some(pooled) {
-      for stretch in pooled.missed { findings[at].push(:missed(stretch)) }
+    invariant every done in 0..at { is_in_order(findings[done], findings_in(draft, done)) }
+    invariant every later in at..findings.size {
+      findings[later] == defects_in(draft.defects, later)
     }
 
-    findings[at].sort_by(finding => finding.rank())
+    // A section that was wholly missed says so on its own line.
+    if part.is_traversed and part.coverage is some(pooled) {
+      findings[at] += pooled.missed.map(stretch => Finding.missed(stretch))
+    }
+
+    prove findings[at] == findings_in(draft, at)
+    put_in_order(edit findings[at])
   }
 
   Layout { plan: draft, branches: ordered_branches(draft), exits, findings }
+}
+
+fn put_in_order(edit findings: List<Finding>) {
+  claim is_in_order(findings, old findings)
+
+  findings.sort_by(finding => finding.rank())
 }
 
 // Returns each part's feeders, with the one that has the most sections below it last.
@@ -168,15 +180,15 @@ fn Layout.draw_outlet(self, outlet: Size) -> Text {
   }
 
   // This names the sketch, which a fresh search doesn't find by itself.
-  proof found_diagram(text, Sketch { rows, flues }, @plan, outlet)
+  proof found_diagram(text, Sketch { rows, findings: @findings, flues }, @plan, outlet)
   text
 }
 
 fn Layout.draw_rows(self, rows: [Row]) -> Text {
-  claim is_table_of(result, rows, @plan)
+  claim is_table_of(result, rows, @findings, @plan)
 
   lines = rows.flat_map(row => @cells(row))
-  prove lines == rows.flat_map(row => row_lines(@plan, row))
+  prove lines == rows.flat_map(row => row_lines(@plan, @findings, row))
   unicode.format_table(lines, [])
 }
 
@@ -189,7 +201,7 @@ fn sections_in(rows: [Row]) -> List<Size> {
 // Returns the lines of a row, each in three columns: the drawing, a label and any text. The
 // inspector's own text stays in the last, where it can't be taken for a label.
 fn Layout.cells(self, row: Row) -> List<List<Text>> {
-  claim result == row_lines(@plan, row)
+  claim result == row_lines(@plan, @findings, row)
 
   margin = passing_flue.repeat(row.depth)
   match row.item {
@@ -200,7 +212,17 @@ fn Layout.cells(self, row: Row) -> List<List<Text>> {
 }
 
 fn Layout.section_cells(self, at: Size, margin: Str) -> List<List<Text>> {
-  claim result == section_lines(@plan, at, margin)
+  claim result == section_lines(@plan, at, @findings[at], margin)
+
+  // Each centimetre that the camera missed is in a NOT INSPECTED stretch, or a whole such section.
+  claim if @plan.parts[at].is_traversed and @plan.parts[at].coverage is some(pooled) {
+    every centimetre in 0..pooled.length {
+      pooled.has_seen(centimetre) or any stretch in pooled.missed {
+        stretch.low <= centimetre < stretch.high
+          and any line in result { line == missed_line(stretch, margin) }
+      }
+    }
+  }
 
   // No line of a section that the camera missed has the solid wall, or says that it was inspected.
   claim if not @plan.parts[at].is_traversed {
@@ -236,12 +258,23 @@ fn Finding.cells(self, margin: Str, wall: Str) -> List<Text> {
 fn Layout.tally(self, sections: [Size]) -> Text {
   claim result == totals(@plan, sections)
 
-  // Totals that cover a section that the camera missed always warn of it.
+  // Totals that cover a section that the camera missed, or missed some of, always warn of it.
   claim if sections.any(at => not @plan.parts[at].is_traversed) { result.contains("NOT INSPECTED") }
+  claim if sections.any(at => not gaps_in(@plan, at).is_empty()) {
+    result.contains("PARTLY INSPECTED")
+  }
 
   unseen = sections.count(at => not @plan.parts[at].is_traversed)
   partly_seen = sections.count(at => @plan.parts[at].is_partly_inspected())
   defects = sections.sum(at => @findings[at].count(finding => finding is :defect(_, _)))
+  prove partly_seen == sections.count(at => not gaps_in(@plan, at).is_empty())
+  prove every at in sections {
+    @findings[at].count(finding => finding is :defect(_, _)) == defects_in(@plan.defects, at).size
+  } by {
+    defects_are_counted(@findings[at], @plan, at)
+  }
+
+  prove defects == sections.sum(at => defects_in(@plan.defects, at).size)
   var line = sections.size.with_noun("section", "sections")
   if unseen > 0 { line += ", {unseen.with_commas()} NOT INSPECTED" }
   if partly_seen > 0 { line += ", {partly_seen.with_commas()} PARTLY INSPECTED" }

@@ -1,6 +1,6 @@
 // Looks up the names in the notes. The result says what the inspector meant, but not yet whether
 // that's a survey that can be accepted.
-import ./coverage { Coverage }
+import ./coverage { Coverage, covers }
 import ./measures { Length, Measure, Span, Stretch, in_metres, lower_end, upper_end }
 import ./notation { CamNote, Declaration, DefectNote, JoinNote, Kind, Name, Notes }
 import ./problems { BadNotes, Problem }
@@ -234,15 +234,31 @@ fn length_of(section: Declaration) -> Length {
 
 // For each part that has a length, what its cam lines say that the camera saw.
 fn pooled_runs(notes: Notes, positions: Map<Text, Size>) -> List<List<Stretch>> {
+  proved require every at, it in notes.declarations { positions.get(it.name.key) == at }
+  proved require every key, at in positions { notes.declarations.get(at)?.name.key == key }
+  claim result.size == notes.declarations.size
+  claim every at, it in notes.declarations { is_pool_of(result[at], notes.traversals, it) }
+
   var runs = List.filled(notes.declarations.size, List<Stretch>())
-  for cam in notes.traversals {
+  for done, cam in notes.traversals {
+    invariant every at, it in notes.declarations {
+      is_pool_of(runs[at], notes.traversals[..done], it)
+    }
+
     at = position_of(cam.section, positions)
-    length = notes.declarations[at].length else continue
-    if cam.runs.is_empty() { runs[at].push(Span { low: 0, high: length }) }
-    for run in cam.runs { runs[at].push(run.above_bottom(length)) }
+    if notes.declarations[at].length is some(length) { runs[at] += stretches_seen(cam, length) }
   }
 
   runs
+}
+
+fn stretches_seen(cam: CamNote, length: Length) -> List<Stretch> {
+  claim every centimetre in 0..length {
+    covers(result, centimetre) == shows(cam, length, centimetre)
+  }
+
+  if cam.runs.is_empty() { return [Span { low: 0, high: length }] }
+  cam.runs.map(run => run.above_bottom(length))
 }
 
 // Two routes that are typed out in full repeat the joins that they share. That isn't a loop, so

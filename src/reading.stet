@@ -13,8 +13,8 @@ spec fn are_diagrams(diagrams: [Text], draft: Plan) -> Bool {
     and every at, diagram in diagrams { is_diagram(diagram, draft, outlets[at]) }
 }
 
-// A diagram's rows, and the text that shows them.
-data Sketch { rows: List<Row>, flues: Text }
+// A diagram's rows, what's listed below each section, and the text that shows them.
+data Sketch { rows: List<Row>, findings: List<List<Finding>>, flues: Text }
 
 spec fn is_diagram(text: [u8], draft: Plan, outlet: Int) -> Bool {
   any sketch: Sketch { is_drawn_from(text, sketch, draft, outlet) }
@@ -29,14 +29,15 @@ spec fn is_drawn_from(text: [u8], sketch: Sketch, draft: Plan, outlet: Int) -> B
 
   sections = drawn_sections(sketch.rows)
   last_lines = totals(draft, sections) + "\n" + metres_line(draft, sections)
-  is_table_of(sketch.flues, sketch.rows, draft)
+  are_findings(sketch.findings, draft)
+    and is_table_of(sketch.flues, sketch.rows, sketch.findings, draft)
     and text == heading_of(part) + "│\n" + sketch.flues + last_lines
 }
 
 // The proof stops at format_table, which pads the columns and has no claims.
-spec fn is_table_of(text: [u8], rows: [Row], draft: Plan) -> Bool {
+spec fn is_table_of(text: [u8], rows: [Row], findings: [List<Finding>], draft: Plan) -> Bool {
   any lines: List<List<Text>> {
-    lines == rows.flat_map(row => row_lines(draft, row))
+    lines == rows.flat_map(row => row_lines(draft, findings, row))
       and unicode.format_table(lines, []) returns _
       and text == unicode.format_table(lines, [])
   }
@@ -50,18 +51,18 @@ spec fn heading_of(outlet: plan.Part) -> [u8] {
     + "\n"
 }
 
-spec fn row_lines(draft: Plan, row: Row) -> [[[u8]]] {
+spec fn row_lines(draft: Plan, findings: [List<Finding>], row: Row) -> [[[u8]]] {
   margin = "│  ".repeat(row.depth)
   match row.item {
     :fork => [[margin + "├──┐"]]
     :gap => [[margin + "│"]]
-    :section(at) => section_lines(draft, at, margin)
+    :section(at) => section_lines(draft, at, findings.get(at) else [], margin)
   }
 }
 
 // A section's own line says how much of it the camera saw, and any length. Then come where it
 // splits to, if it does, and each of its defects and missed stretches.
-spec fn section_lines(draft: Plan, at: Int, margin: [u8]) -> [[[u8]]] {
+spec fn section_lines(draft: Plan, at: Int, findings: [Finding], margin: [u8]) -> [[[u8]]] {
   part = draft.parts.get(at) else return []
   is_partial = not gaps_in(draft, at).is_empty()
   wall = margin + if is_partial { "▒" } else if part.is_traversed { "█" } else { "░" }
@@ -77,7 +78,7 @@ spec fn section_lines(draft: Plan, at: Int, margin: [u8]) -> [[[u8]]] {
   exits = exits_from(draft.joins, at).map(to => draft.parts.get(to)?.name.text else "")
   [[wall + " " + part.name.text, label + length, part.description]]
     + (if exits.size > 1 { [[wall, "  ↑ SPLITS", "into " + exits.join(", ")]] } else { [] })
-    + findings_in(draft, at).map(finding => finding_line(finding, margin, wall))
+    + findings.map(finding => finding_line(finding, margin, wall))
 }
 
 spec fn finding_line(finding: Finding, margin: [u8], wall: [u8]) -> [[u8]] {
@@ -88,13 +89,44 @@ spec fn finding_line(finding: Finding, margin: [u8], wall: [u8]) -> [[u8]] {
       "  ✗ DEFECT " + span_text(span) + " m up",
       description,
     ]
-    :missed(stretch) => [margin + "░", "  NOT INSPECTED " + span_text(stretch) + " m up"]
+    :missed(stretch) => missed_line(stretch, margin)
+  }
+}
+
+spec fn missed_line(stretch: Stretch, margin: [u8]) -> [[u8]] {
+  [margin + "░", "  NOT INSPECTED " + span_text(stretch) + " m up"]
+}
+
+// Whether each part has just its own defects and missed stretches, in order.
+spec fn are_findings(findings: [List<Finding>], draft: Plan) -> Bool {
+  findings.size == draft.parts.size
+    and every at, listed in findings { is_in_order(listed, findings_in(draft, at)) }
+}
+
+// Whether the lists have the same findings, and those that tie are still as they were typed.
+spec fn is_in_order(listed: [Finding], typed: [Finding]) -> Bool {
+  opaque
+
+  listed.sorted((a, b) => goes_above(a, b))
+    and keeps_ties(listed, typed, (a, b) => goes_above(a, b))
+}
+
+spec fn goes_above(first: Finding, second: Finding) -> Bool {
+  lower = span_of(second) else return false
+  upper = span_of(first) else return true
+  upper.high > lower.high or (upper.high == lower.high and upper.low > lower.low)
+}
+
+spec fn span_of(finding: Finding) -> Span? {
+  match finding {
+    :defect(span, _) => span
+    :missed(stretch) => stretch
   }
 }
 
 spec fn findings_in(draft: Plan, section: Int) -> [Finding] {
   gaps = gaps_in(draft, section).map(stretch => Finding.missed(stretch))
-  (defects_in(draft.defects, section) + gaps).sorted_by(finding => finding.rank())
+  defects_in(draft.defects, section) + gaps
 }
 
 // The stretches that the camera missed, in a section that it went into.

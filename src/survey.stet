@@ -1,6 +1,6 @@
 // Decides whether notes are accepted. Only this module can make a Survey.
 import ./loops
-import ./measures { Span }
+import ./measures { Length, Span, lower_end, upper_end }
 import ./notation
 import ./plan { Plan }
 import ./problems { BadNotes, Problem }
@@ -43,7 +43,36 @@ pub fn Survey.from_notes(input: [u8]) -> Survey {
     }
   }
 
+  // Nor of one at a spot that no cam line covers.
+  claim if succeeds and notation.parse(input) returns notes {
+    every defect in notes.defects {
+      every section in notes.declarations {
+        if section.name.key == defect.section.key { is_on_film(defect, section.length, notes) }
+      }
+    }
+  }
+
   accept(plan.resolve(notation.parse(input)))
+}
+
+// Whether cam lines cover a centimetre beside the defect's point, or each centimetre of its
+// stretch, or each of its section's if it has no position.
+spec fn is_on_film(
+  defect: notation.DefectNote,
+  section_length: Length?,
+  notes: notation.Notes,
+) -> Bool {
+  length = section_length else return defect.measure is none
+  low = if defect.measure is some(it) { lower_end(it, length) } else { 0 }
+  high = if defect.measure is some(it) { upper_end(it, length) } else { length }
+  key = defect.section.key
+  if low < 0 or high > length { return false }
+  if low == high {
+    return plan.is_filmed(notes.traversals, key, length, low - 1)
+      or plan.is_filmed(notes.traversals, key, length, low)
+  }
+
+  every centimetre in low..high { plan.is_filmed(notes.traversals, key, length, centimetre) }
 }
 
 // Whether the plan has something in it, and breaks none of the spec's three rules.

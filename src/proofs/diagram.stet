@@ -51,3 +51,17 @@ proof fn found_diagram(text: [u8], sketch: Sketch, draft: Plan, outlet: Int) {
   require is_drawn_from(text, sketch, draft, outlet)
   claim is_diagram(text, draft, outlet)
 }
+
+proof fn defects_are_counted(listed: [Finding], draft: Plan, at: Int) {
+  require is_in_order(listed, findings_in(draft, at))
+  claim listed.count(finding => finding is :defect(_, _)) == defects_in(draft.defects, at).size
+
+  typed = findings_in(draft, at)
+  defects = defects_in(draft.defects, at)
+  gaps = gaps_in(draft, at).map(stretch => Finding.missed(stretch))
+  prove is_permutation(listed, typed)
+  prove listed.count(finding => finding is :defect(_, _))
+    == typed.count(finding => finding is :defect(_, _))
+  prove defects.count(finding => finding is :defect(_, _)) == defects.size
+  prove gaps.count(finding => finding is :defect(_, _)) == 0
+}

@@ -35,3 +35,10 @@ proof fn names_are_good(notes: Notes, positions: Map<Text, Size>) {
     are_all_fit(notes, positions) == has_good_names(notes)
   }
 }
+
+spec fn is_pool_of(runs: [Stretch], cams: [CamNote], section: Declaration) -> Bool {
+  length = section.length else return true
+  every centimetre in 0..length {
+    covers(runs, centimetre) == is_filmed(cams, section.name.key, length, centimetre)
+  }
+}
