@@ -37,9 +37,10 @@ pub fn Coverage.new(length: Length, runs: [Stretch]) -> Coverage {
   var missed = List<Stretch>(), reached = 0
   rising = runs.sorted_by(run => run.low)
   for done, run in rising {
-    invariant 0 <= reached <= length
     invariant every it in rising[..done] { it.high <= reached }
     invariant are_apart(missed) and every gap in missed { gap.high < reached }
+
+    // No run reaches into a gap, not even one that's still to come, since those start higher up.
     invariant every gap in missed {
       every it in rising { it.high <= gap.low or gap.high <= it.low }
     }

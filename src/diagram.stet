@@ -188,6 +188,8 @@ fn Layout.draw_rows(self, rows: [Row]) -> Text {
   claim is_table_of(result, rows, @findings, @plan)
 
   lines = rows.flat_map(row => @cells(row))
+
+  // These are the lines that is_table_of asks for.
   prove lines == rows.flat_map(row => row_lines(@plan, @findings, row))
   unicode.format_table(lines, [])
 }

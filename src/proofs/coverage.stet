@@ -10,9 +10,6 @@ proof fn sum_counts_once(missed: [Stretch], length: Int) {
   if missed.last() is some(top) {
     lower = missed[..missed.size - 1]
     sum_counts_once(lower, top.low)
-    prove every centimetre in 0..top.low { covers(missed, centimetre) == covers(lower, centimetre) }
-    prove range_list(0, top.low).count(it => not covers(missed, it))
-      == range_list(0, top.low).count(it => not covers(lower, it))
     prove range_list(top.low, top.high).count(it => not covers(missed, it)) == 0
     prove range_list(top.high, length).count(it => not covers(missed, it)) == length - top.high
   }

@@ -57,11 +57,7 @@ proof fn defects_are_counted(listed: [Finding], draft: Plan, at: Int) {
   claim listed.count(finding => finding is :defect(_, _)) == defects_in(draft.defects, at).size
 
   typed = findings_in(draft, at)
-  defects = defects_in(draft.defects, at)
-  gaps = gaps_in(draft, at).map(stretch => Finding.missed(stretch))
   prove is_permutation(listed, typed)
   prove listed.count(finding => finding is :defect(_, _))
     == typed.count(finding => finding is :defect(_, _))
-  prove defects.count(finding => finding is :defect(_, _)) == defects.size
-  prove gaps.count(finding => finding is :defect(_, _)) == 0
 }
