@@ -39,6 +39,42 @@ six are allowed in comments, and kept in descriptions and defects, but a defect 
 and spaces is refused. Names can still look alike in other ways, as when one has a joiner, or a
 Cyrillic `а` for a Latin `a`.
 
+## Measures
+
+Measures say how long a section is, how far the camera got and where a defect is. They come after a
+line's names and before its colon, separated as names are, and apply to each name on the line.
+
+| Line | Meaning |
+|-|-|
+| `s rise =4.5: brick` | The section is 4.5 m long. A length is optional, and above zero. |
+| `c rise @0-1.2 ^0-0.8` | The camera saw just these stretches. With none, it saw the whole section. |
+| `d rise @1.2: nest` | The defect is at this point. |
+| `d rise ^0.2-0.5: crack` | The defect runs along this stretch. A defect has at most one measure. |
+
+Numbers are metres, with one to three digits, and then perhaps a point and one or two more. `@`
+measures up from the section's bottom, where smoke enters, and `^` down from its top. A stretch's
+first number is the smaller. A point or a stretch needs its section to have a length, and has to
+stay within it. Any other word there that begins with `=`, `@` or `^` is refused, as is a name after
+a measure. Inside names and texts those signs are ordinary, so `d rise: crack @2` has no position.
+
+A section's stretches from all cam lines are pooled, ends included. If they cover all of it, it's
+inspected, and if only some, it's partly inspected. A defect in a partly inspected section needs a
+point or a stretch that's wholly within what the camera saw.
+
+examples/nest.flue has the four lines above, under a pot:
+
+    ▲ OUTLET pot
+    │
+    ▒ rise  PARTLY INSPECTED, 4.5 m       brick
+    ▒         ✗ DEFECT 4-4.3 m up         crack
+    ░         NOT INSPECTED 1.2-3.7 m up
+    ▒         ✗ DEFECT 1.2 m up           nest
+    1 section, 1 PARTLY INSPECTED, 2 defects recorded
+    2 m seen of 4.5 m measured
+
+Positions always print from the bottom. The last line is there only if some section under the outlet
+has a length. It adds up those that do, and counts any others, as in `, 2 sections not measured`.
+
 ## An example
 
 examples/mill-lane.flue:
@@ -105,11 +141,16 @@ Proved, of which notes are accepted:
   never refused, whatever the order of their lines, and bad ones always are.
   - They declare something, each name that they use is declared exactly once, and no outlet is
     used as a section.
+  - Every point and stretch is in a section that has a length, and stays within it.
   - Every defect is in a section that a cam line names, wherever that line is.
+  - In a section with a length, the cam lines between them cover each defect's point or its whole
+    stretch, or the whole section if it has no position.
   - Every section leads to an outlet.
   - The joins form no loop, whichever way their arrows point. A repeated join counts once.
-- An accepted survey has just the declarations, descriptions, joins and defects of its notes, each
-  with the part that it named. A section counts as inspected exactly when a cam line names it.
+- An accepted survey has just the declarations, lengths, descriptions, joins and defects of its
+  notes, each with the part that it named, and each defect at the place that it gave. A section
+  counts as entered exactly when a cam line names it, and a centimetre as seen exactly when a cam
+  line covers it.
 - A refusal has at least one error.
 
 Proved, of the drawing (src/reading.stet says how a diagram is read):
@@ -117,10 +158,16 @@ Proved, of the drawing (src/reading.stet says how a diagram is read):
 - There's one diagram for each outlet, in the order of their declarations.
 - A diagram has every section that leads to its outlet, and no other, so none is left out of the
   drawing. Following a section's line upward brings you to a part that it's joined to.
-- A section has `█` and "inspected" if the camera went through it, and otherwise `░` and
-  "NOT INSPECTED". Its description, where it splits to and all its defects are beside it.
-- The totals count the sections that are drawn, those of them that weren't inspected, and their
-  defects. They say "all inspected" only if all were.
+- A section has `█` and "inspected" if the camera saw all of it, `░` and "NOT INSPECTED" if it never
+  entered it, and otherwise `▒` and "PARTLY INSPECTED". Its length, its description, where it splits
+  to and all its defects are beside it.
+- Every centimetre that the camera missed of a partly inspected section is in one of its
+  "NOT INSPECTED" rows, and none that it saw is. Those rows and the defects are in the order that
+  NOTES.md gives.
+- The totals count the sections that are drawn, those of them that weren't inspected or only partly,
+  and their defects. They say "all inspected" only if all were.
+- The metres line adds up the lengths of the sections that are drawn, and counts each centimetre
+  that was seen of them once, however the runs overlap.
 
 Those proofs go as far as the text in each column. The library's `unicode.format_table` then pads
 the columns. That it changes nothing else is only tested, on every character that notes may have.
@@ -134,21 +181,24 @@ Proved, of the command:
 
 These are only tested:
 
-- Reading the right file, reading each line's text, and deciding which spellings are the same name.
+- Reading the right file, reading each line's text and numbers, and deciding which spellings are the
+  same name.
 - The help, and exiting with 2 for a wrong command line or an unreadable file.
-- That errors are printed, give the right lines and sections, and stay in proportion to the notes
-  however many loops there are.
-- That no section is drawn twice under one outlet, the order of the branches, and the gap after a
-  side branch.
+- That errors are printed, give the right lines, sections and missed stretches, and stay in
+  proportion to the notes however many loops there are.
+- That no section is drawn twice under one outlet, and so that its totals count each section once.
+- The order of the branches, and the gap after a side branch.
+- That notes with no measures give the very same diagram as they did before there were measures.
 - That a word such as `#2` never hides part of a line, and that a defect with only spaces,
   joiners and the four invisible characters is refused.
 - That a name with one of the four invisible characters gets an error. Each name is also checked for
   them at run time, as it's stored.
-- That it never crashes or hangs. Indexes, and three assumptions that end in a `panic`, are checked
-  at run time.
+- That it never crashes or hangs. Indexes, the ranges of measures, and four assumptions that end in
+  a `panic`, are checked at run time.
 
 The tests type generated notes with chains, lists, commas, comments and mixed case, and check that
 they're read as they were meant. They read whole diagrams and errors back, and compare them with a
 plain model, for every way of joining three sections and two outlets, and for larger generated
-surveys with their lines shuffled. test/large.sh runs the built program on surveys of 200,000
-sections.
+surveys with their lines shuffled. For measures, the model looks at every half centimetre.
+test/large.sh runs the built program on surveys of 200,000 sections, and on one section with 200,000
+runs and as many defects.

@@ -14,6 +14,16 @@ import ./survey { Survey }
 //   c stack                   says where the camera went
 //   d stack: crack at 2 m     records a defect, where the camera went
 //
+// Measures go after a line's names. They're in metres, from 0 to 999.99. @ measures up from the
+// section's bottom and ^ down from its top, and both need the section to have a length:
+//
+//   s rise =4.5: brick        gives a length
+//   c rise @0-1.2 ^0-0.8      the camera saw just these stretches
+//   d rise @1.2: nest         a defect at a point
+//   d rise ^0.2-0.5: crack    a defect along a stretch
+//
+// If the camera saw only some of a section, each defect there needs a point or stretch that it saw.
+//
 // A line that begins with # is a comment. Further along, and before the colon, a # starts a comment
 // only as a word by itself. So "c flue #2" is refused, while "c flue # 2" means "c flue".
 data Options { file: cli.FileOrDash? }

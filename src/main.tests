@@ -310,6 +310,7 @@ test "the help gives the notation" with scenarios {
   with_tool(() => {
     help = run_command("--help").stdout
     expect help.contains("j hearth > stack > north")
+    expect help.contains("s rise =4.5") and help.contains("c rise @0-1.2 ^0-0.8")
     expect help.contains(`"c flue #2" is refused`)
   })
 }
