@@ -1,7 +1,7 @@
 // Draws a survey from each outlet down, as it stands in the building.
 import graph
 import unicode
-import ./measures { Span, Stretch, in_metres, metres_text, span_text }
+import ./measures { Span, Stretch, ends_text, in_metres, number_text }
 import ./plan { Plan }
 import ./routes
 import ./survey { Survey }

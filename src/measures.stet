@@ -49,32 +49,84 @@ pub fn parse_metres(text: Str) -> Centimetres? {
   (try whole.parse_digits(10)) * 100 + (try fraction.parse_digits(10)) * scale
 }
 
-// Writes a distance in metres, with no needless zeros and no unit.
+// What a diagram's distances are printed in. Notes and errors are always in metres.
+pub table Unit | symbol: Str {
+  metres       | "m"
+  feet         | "ft"
+}
+
+// A foot is exactly 0.3048 m, so this many centimetres are a hundred feet.
+const hundred_feet = 3048
+
+// Converts to hundredths of the unit. Metres are exact, and feet are rounded to a whole tenth.
+fn Unit.hundredths(self, centimetres: Int, rounding: Round) -> Int {
+  require centimetres >= 0
+
+  match self {
+    :metres => centimetres
+    :feet => 10 * (centimetres.mul_div(1000, hundred_feet, rounding) else never)
+  }
+}
+
+// Writes a distance as the nearest number, with no symbol.
+pub fn Unit.number(self, centimetres: Int) -> Text {
+  require centimetres >= 0
+  claim result == number_text(nearest(self, centimetres))
+
+  write_number(@hundredths(centimetres, :half_even))
+}
+
+// Writes "1.2" or "1.2-3.7", with each end as the nearest number.
+pub fn Unit.span(self, span: Span) -> Text {
+  claim result == ends_text(nearest(self, span.low), nearest(self, span.high))
+
+  write_ends(@hundredths(span.low, :half_even), @hundredths(span.high, :half_even))
+}
+
 pub fn in_metres(centimetres: Int) -> Text {
   require centimetres >= 0
-  claim result == metres_text(centimetres)
+  claim result == number_text(centimetres)
 
-  var text = (centimetres / 100).with_commas()
-  if centimetres % 100 != 0 { text += ".{centimetres / 10 % 10}" }
-  if centimetres % 10 != 0 { text += "{centimetres % 10}" }
+  Unit.metres.number(centimetres)
+}
+
+pub fn Span.in_metres(self) -> Text {
+  claim result == ends_text(@low, @high)
+
+  Unit.metres.span(self)
+}
+
+// The number that's printed for a distance, in hundredths of the unit.
+pub spec fn nearest(unit: Unit, centimetres: Int) -> Int {
+  if unit == :metres { centimetres } else { (centimetres * 1000 + 1524) / 3048 * 10 }
+}
+
+// Writes a number with no needless zeros.
+fn write_number(hundredths: Int) -> Text {
+  require hundredths >= 0
+  claim result == number_text(hundredths)
+
+  var text = (hundredths / 100).with_commas()
+  if hundredths % 100 != 0 { text += ".{hundredths / 10 % 10}" }
+  if hundredths % 10 != 0 { text += "{hundredths % 10}" }
   text
 }
 
-pub spec fn metres_text(centimetres: Int) -> [u8] {
-  whole = decimal_with_commas(centimetres / 100)
-  tenths = signed_decimal(centimetres / 10 % 10)
-  if centimetres % 100 == 0 { return whole }
-  if centimetres % 10 == 0 { return whole + "." + tenths }
-  whole + "." + tenths + signed_decimal(centimetres % 10)
+pub spec fn number_text(hundredths: Int) -> [u8] {
+  whole = decimal_with_commas(hundredths / 100)
+  tenths = signed_decimal(hundredths / 10 % 10)
+  if hundredths % 100 == 0 { return whole }
+  if hundredths % 10 == 0 { return whole + "." + tenths }
+  whole + "." + tenths + signed_decimal(hundredths % 10)
 }
 
-// Writes "1.2" or "1.2-3.7".
-pub fn Span.in_metres(self) -> Text {
-  claim result == span_text(self)
+fn write_ends(low: Int, high: Int) -> Text {
+  require 0 <= low <= high
+  claim result == ends_text(low, high)
 
-  if @low == @high { in_metres(@low) } else { "{in_metres(@low)}-{in_metres(@high)}" }
+  if low == high { write_number(low) } else { "{write_number(low)}-{write_number(high)}" }
 }
 
-pub spec fn span_text(span: Span) -> [u8] {
-  metres_text(span.low) + if span.low < span.high { "-" + metres_text(span.high) } else { "" }
+pub spec fn ends_text(low: Int, high: Int) -> [u8] {
+  number_text(low) + if low < high { "-" + number_text(high) } else { "" }
 }

@@ -14,3 +14,21 @@ test "a distance is written with commas, and without needless zeros" {
 test "every distance that can be typed reads back as it was written" {
   for centimetres in 0..=999_99 { expect parse_metres(in_metres(centimetres)) == centimetres }
 }
+
+test "feet are written to the nearest tenth, with commas, and without needless zeros" {
+  expect [0, 1, 2, 15, 100, 450, 762, 30_480, 99_999, 3_048_000_000].map(it => Unit.feet.number(it))
+    == ["0", "0", "0.1", "0.5", "3.3", "14.8", "25", "1,000", "3,280.8", "100,000,000"]
+}
+
+test "every distance that can be typed is less than half a tenth from its feet" {
+  for centimetres in 0..=999_99 {
+    feet = Unit.feet.number(centimetres).replace(",", "").to_float() else panic("a number")
+    expect (feet - F64(centimetres) / 30.48).abs() < 0.05
+  }
+}
+
+test "a stretch whose ends come to the same number is written as a point" {
+  expect Unit.feet.span(Span { low: 100, high: 101 }) == "3.3"
+  expect Unit.feet.span(Span { low: 100, high: 103 }) == "3.3-3.4"
+  expect Unit.metres.span(Span { low: 100, high: 101 }) == "1-1.01"
+}

@@ -74,7 +74,7 @@ spec fn section_lines(draft: Plan, at: Int, findings: [Finding], margin: [u8]) -
     "NOT INSPECTED"
   }
 
-  length = if part.coverage is some(it) { ", " + metres_text(it.length) + " m" } else { "" }
+  length = if part.coverage is some(it) { ", " + number_text(it.length) + " m" } else { "" }
   exits = exits_from(draft.joins, at).map(to => draft.parts.get(to)?.name.text else "")
   [[wall + " " + part.name.text, label + length, part.description]]
     + (if exits.size > 1 { [[wall, "  ↑ SPLITS", "into " + exits.join(", ")]] } else { [] })
@@ -86,7 +86,7 @@ spec fn finding_line(finding: Finding, margin: [u8], wall: [u8]) -> [[u8]] {
     :defect(none, description) => [wall, "  ✗ DEFECT", description]
     :defect(some(span), description) => [
       wall,
-      "  ✗ DEFECT " + span_text(span) + " m up",
+      "  ✗ DEFECT " + ends_text(span.low, span.high) + " m up",
       description,
     ]
     :missed(stretch) => missed_line(stretch, margin)
@@ -94,7 +94,7 @@ spec fn finding_line(finding: Finding, margin: [u8], wall: [u8]) -> [[u8]] {
 }
 
 spec fn missed_line(stretch: Stretch, margin: [u8]) -> [[u8]] {
-  [margin + "░", "  NOT INSPECTED " + span_text(stretch) + " m up"]
+  [margin + "░", "  NOT INSPECTED " + ends_text(stretch.low, stretch.high) + " m up"]
 }
 
 // Whether each part has just its own defects and missed stretches, in order.
@@ -166,9 +166,9 @@ spec fn metres_line(draft: Plan, sections: [Size]) -> [u8] {
   unmeasured = sections.count(at => draft.parts.get(at)?.coverage is none)
   if unmeasured == sections.size { return "" }
 
-  metres_text(sections.sum(at => centimetres_seen(draft, at)))
+  number_text(sections.sum(at => centimetres_seen(draft, at)))
     + " m seen of "
-    + metres_text(sections.sum(at => centimetres_measured(draft, at)))
+    + number_text(sections.sum(at => centimetres_measured(draft, at)))
     + " m measured"
     + (if unmeasured == 0 { "" } else { ", " + decimal_with_commas(unmeasured) })
     + (if unmeasured == 1 { " section not measured" } else { "" })
