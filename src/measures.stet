@@ -83,6 +83,16 @@ pub fn Unit.span(self, span: Span) -> Text {
   write_ends(@hundredths(span.low, :half_even), @hundredths(span.high, :half_even))
 }
 
+// Writes a stretch that the camera missed. Its ends are rounded outward, since the nearest numbers
+// could leave some of it looking inspected. But it stops where its section is said to end.
+pub fn Unit.missed_stretch(self, stretch: Stretch, length: Length) -> Text {
+  require stretch.high <= length
+  claim result == ends_text(missed_from(self, stretch), missed_to(self, stretch, length))
+
+  high = min(@hundredths(stretch.high, :ceiling), @hundredths(length, :half_even))
+  write_ends(@hundredths(stretch.low, :floor), high)
+}
+
 pub fn in_metres(centimetres: Int) -> Text {
   require centimetres >= 0
   claim result == number_text(centimetres)
@@ -99,6 +109,16 @@ pub fn Span.in_metres(self) -> Text {
 // The number that's printed for a distance, in hundredths of the unit.
 pub spec fn nearest(unit: Unit, centimetres: Int) -> Int {
   if unit == :metres { centimetres } else { (centimetres * 1000 + 1524) / 3048 * 10 }
+}
+
+// The numbers that are printed for the ends of a missed stretch.
+pub spec fn missed_from(unit: Unit, stretch: Stretch) -> Int {
+  if unit == :metres { stretch.low } else { stretch.low * 1000 / 3048 * 10 }
+}
+
+pub spec fn missed_to(unit: Unit, stretch: Stretch, length: Int) -> Int {
+  if unit == :metres { return stretch.high }
+  min((stretch.high * 1000 + 3047) / 3048 * 10, nearest(unit, length))
 }
 
 // Writes a number with no needless zeros.

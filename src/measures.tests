@@ -32,3 +32,15 @@ test "a stretch whose ends come to the same number is written as a point" {
   expect Unit.feet.span(Span { low: 100, high: 103 }) == "3.3-3.4"
   expect Unit.metres.span(Span { low: 100, high: 101 }) == "1-1.01"
 }
+
+test "a missed stretch is rounded outward, but not past its section's printed length" {
+  (low, high, length, feet) = each(
+    (120, 370, 450, "3.9-12.2"),  // The nearest tenth would stop at 3.688 m.
+    (103, 200, 450, "3.3-6.6"),   // It would start at 1.036 m.
+    (100, 101, 450, "3.2-3.4"),   // It would be a point.
+    (381, 762, 1143, "12.5-25"),  // These are exact.
+    (120, 370, 370, "3.9-12.1"),  // The section is said to be 12.1 ft long.
+    (369, 370, 370, "12.1"),
+  )
+  expect Unit.feet.missed_stretch(Span { low, high }, length) == feet
+}
