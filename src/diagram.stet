@@ -1,7 +1,9 @@
 // Draws a survey from each outlet down, as it stands in the building.
 import graph
 import unicode
-import ./measures { Span, Stretch, ends_text, in_metres, number_text }
+import ./measures {
+  Length, Span, Stretch, Unit, ends_text, missed_from, missed_to, nearest, number_text,
+}
 import ./plan { Plan }
 import ./routes
 import ./survey { Survey }
@@ -28,31 +30,32 @@ type Item =
   | gap   // A side branch has ended, and the flue on its left carries on.
 
 // What's listed below a section's own line.
-type Finding = defect(span: Span?, description: Text) | missed(Stretch)
+type Finding = defect(span: Span?, description: Text) | missed(Stretch, section_length: Length)
 
 // Defects with no position come first, and the rest follow from the top down.
 fn Finding.rank(self) -> (Int, Int, Int) {
   match self {
     :defect(none, _) => (0, 0, 0)
     :defect(some(span), _) => (1, -span.high, -span.low)
-    :missed(stretch) => (1, -stretch.high, -stretch.low)
+    :missed(stretch, _) => (1, -stretch.high, -stretch.low)
   }
 }
 
 const passing_flue = "│  "
 
-pub fn draw(survey: Survey) -> Text {
+pub fn draw(survey: Survey, unit: Unit) -> Text {
   // It has a diagram for each outlet, with every join below it and no other. This would allow a
   // branch to be drawn twice, which only the tests rule out.
-  claim is_drawing(result, survey.plan)
+  claim is_drawing(result, survey.plan, unit)
 
-  layout = Layout(survey.plan)
+  layout = Layout(survey.plan, unit)
   survey.plan.outlets().map(outlet => layout.draw_outlet(outlet)).join("\n")
 }
 
 // The plan, indexed for drawing. Each list has an entry for every part.
 type Layout {
   plan: read Plan,
+  unit: Unit,
   branches: List<List<Size>>,
   exits: List<List<Size>>,
   findings: List<List<Finding>>,
@@ -61,8 +64,8 @@ type Layout {
   claim every at, exits in @exits { exits == exits_from(@plan.joins, at) }
   claim are_findings(@findings, @plan)
 
-fn Layout.new(draft: Plan) -> Layout {
-  claim result.plan == draft
+fn Layout.new(draft: Plan, unit: Unit) -> Layout {
+  claim result.plan == draft and result.unit == unit
 
   var exits = List.filled(draft.parts.size, List<Size>())
   for join in draft.joins { exits[join.from].push(join.to) }
@@ -82,14 +85,14 @@ fn Layout.new(draft: Plan) -> Layout {
 
     // A section that was wholly missed says so on its own line.
     if part.is_traversed and part.coverage is some(pooled) {
-      findings[at] += pooled.missed.map(stretch => Finding.missed(stretch))
+      findings[at] += pooled.missed.map(stretch => Finding.missed(stretch, pooled.length))
     }
 
     prove findings[at] == findings_in(draft, at)
     put_in_order(edit findings[at])
   }
 
-  Layout { plan: draft, branches: ordered_branches(draft), exits, findings }
+  Layout { plan: draft, unit, branches: ordered_branches(draft), exits, findings }
 }
 
 fn put_in_order(edit findings: List<Finding>) {
@@ -165,7 +168,7 @@ fn Layout.rows_below(self, outlet: Size) -> List<Row> {
 }
 
 fn Layout.draw_outlet(self, outlet: Size) -> Text {
-  claim is_diagram(result, @plan, outlet)
+  claim is_diagram(result, @plan, outlet, @unit)
 
   rows = @rows_below(outlet)
   part = @plan.parts[outlet]
@@ -176,21 +179,21 @@ fn Layout.draw_outlet(self, outlet: Size) -> Text {
   text = if rows.is_empty() {
     heading + "NOT INSPECTED: no section is joined to this outlet\n"
   } else {
-    "{heading}│\n{flues}{@tally(sections)}\n{@tally_metres(sections)}"
+    "{heading}│\n{flues}{@tally(sections)}\n{@tally_distances(sections)}"
   }
 
   // This names the sketch, which a fresh search doesn't find by itself.
-  proof found_diagram(text, Sketch { rows, findings: @findings, flues }, @plan, outlet)
+  proof found_diagram(text, Sketch { rows, findings: @findings, flues }, @plan, outlet, @unit)
   text
 }
 
 fn Layout.draw_rows(self, rows: [Row]) -> Text {
-  claim is_table_of(result, rows, @findings, @plan)
+  claim is_table_of(result, rows, @findings, @plan, @unit)
 
   lines = rows.flat_map(row => @cells(row))
 
   // These are the lines that is_table_of asks for.
-  prove lines == rows.flat_map(row => row_lines(@plan, @findings, row))
+  prove lines == rows.flat_map(row => row_lines(@plan, @findings, row, @unit))
   unicode.format_table(lines, [])
 }
 
@@ -203,7 +206,7 @@ fn sections_in(rows: [Row]) -> List<Size> {
 // Returns the lines of a row, each in three columns: the drawing, a label and any text. The
 // inspector's own text stays in the last, where it can't be taken for a label.
 fn Layout.cells(self, row: Row) -> List<List<Text>> {
-  claim result == row_lines(@plan, @findings, row)
+  claim result == row_lines(@plan, @findings, row, @unit)
 
   margin = passing_flue.repeat(row.depth)
   match row.item {
@@ -214,14 +217,14 @@ fn Layout.cells(self, row: Row) -> List<List<Text>> {
 }
 
 fn Layout.section_cells(self, at: Size, margin: Str) -> List<List<Text>> {
-  claim result == section_lines(@plan, at, @findings[at], margin)
+  claim result == section_lines(@plan, at, @findings[at], margin, @unit)
 
   // Each centimetre that the camera missed is in a NOT INSPECTED stretch, or a whole such section.
   claim if @plan.parts[at].is_traversed and @plan.parts[at].coverage is some(pooled) {
     every centimetre in 0..pooled.length {
       pooled.has_seen(centimetre) or any stretch in pooled.missed {
         stretch.low <= centimetre < stretch.high
-          and any line in result { line == missed_line(stretch, margin) }
+          and any line in result { line == missed_line(stretch, pooled.length, margin, @unit) }
       }
     }
   }
@@ -237,23 +240,30 @@ fn Layout.section_cells(self, at: Size, margin: Str) -> List<List<Text>> {
   state = inspection(part)
   wall = margin + state.wall
   var label: Text = state.label
-  if part.coverage is some(pooled) { label += ", {in_metres(pooled.length)} m" }
+  if part.coverage is some(pooled) { label += ", {@unit.number(pooled.length)} {@unit.symbol}" }
   var lines: List<List<Text>> = [["{wall} {part.name.text}", label, part.description]]
   if @exits[at].size > 1 {
     lines.push([wall, "  ↑ SPLITS", "into {@plan.names(@exits[at]).join(", ")}"])
   }
 
-  for finding in @findings[at] { lines.push(finding.cells(margin, wall)) }
+  for finding in @findings[at] { lines.push(finding.cells(margin, wall, @unit)) }
   lines
 }
 
-fn Finding.cells(self, margin: Str, wall: Str) -> List<Text> {
-  claim result == finding_line(self, margin, wall)
+fn Finding.cells(self, margin: Str, wall: Str, unit: Unit) -> List<Text> {
+  claim result == finding_line(self, margin, wall, unit)
 
   match self {
     :defect(none, description) => [wall, "  ✗ DEFECT", description]
-    :defect(some(span), description) => [wall, "  ✗ DEFECT {span.in_metres()} m up", description]
-    :missed(stretch) => ["{margin}░", "  NOT INSPECTED {stretch.in_metres()} m up"]
+    :defect(some(span), description) => [
+      wall,
+      "  ✗ DEFECT {unit.span(span)} {unit.symbol} up",
+      description,
+    ]
+    :missed(stretch, length) => [
+      "{margin}░",
+      "  NOT INSPECTED {unit.missed_stretch(stretch, length)} {unit.symbol} up",
+    ]
   }
 }
 
@@ -285,15 +295,16 @@ fn Layout.tally(self, sections: [Size]) -> Text {
 }
 
 // Returns a whole line, or nothing if no section has a length.
-fn Layout.tally_metres(self, sections: [Size]) -> Text {
-  claim result == metres_line(@plan, sections)
+fn Layout.tally_distances(self, sections: [Size]) -> Text {
+  claim result == distances_line(@plan, sections, @unit)
 
   unmeasured = sections.count(at => @plan.parts[at].coverage is none)
   if unmeasured == sections.size { return "" }
 
   measured = sections.sum(at => Int(@plan.parts[at].coverage?.length else 0))
   seen = sections.sum(at => @plan.parts[at].coverage?.centimetres_seen() else 0)
-  var line = "{in_metres(seen)} m seen of {in_metres(measured)} m measured"
+  var line =
+    "{@unit.number(seen)} {@unit.symbol} seen of {@unit.number(measured)} {@unit.symbol} measured"
   if unmeasured > 0 {
     line += ", {unmeasured.with_noun("section", "sections")} not measured"
   }

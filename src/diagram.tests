@@ -1,4 +1,4 @@
-fn diagram_of(notes: Str) -> Text { draw(Survey.from_notes(notes)) }
+fn diagram_of(notes: Str) -> Text { draw(Survey.from_notes(notes), :metres) }
 
 test "a straight flue is drawn from the top down, with each defect beside its section" {
   notes = """

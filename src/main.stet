@@ -2,6 +2,7 @@
 import cli
 import io
 import ./diagram
+import ./measures { Unit }
 import ./problems { Problem }
 import ./survey { Survey }
 
@@ -26,7 +27,10 @@ import ./survey { Survey }
 //
 // A line that begins with # is a comment. Further along, and before the colon, a # starts a comment
 // only as a word by itself. So "c flue #2" is refused, while "c flue # 2" means "c flue".
-data Options { file: cli.FileOrDash? }
+data Options {
+  file: cli.FileOrDash?,
+  feet: Bool,  // print the diagram's distances in feet; notes and errors stay in metres
+}
 
 Options is cli.Cli { file as "FILE" }
 
@@ -40,13 +44,16 @@ fn main() -> u8 {
   claim never uses Stdout except [io.write_stdout, cli.read, cli.report]  // cli prints the help.
   claim if Survey.from_notes failed { result == 1 }
 
-  // What's written is the whole drawing of the survey of all that was read, once.
+  // What's written is the whole drawing of the survey of all that was read, once, in the unit that
+  // was asked for.
   claim before Survey.from_notes(notes) {
     last io.Reader.read_all returned input and notes == input
   }
 
   claim before io.write_stdout(output) {
-    last Survey.from_notes returned survey and output == diagram.draw(survey)
+    last Survey.from_notes returned survey
+      and last cli.read<Options> returned asked
+      and output == diagram.draw(survey, if asked.feet { :feet } else { :metres })
   }
 
   claim io.write_stdout.calls.size <= 1
@@ -73,7 +80,8 @@ fn main() -> u8 {
     return exit_bad_notes
   }
 
-  io.write_stdout(diagram.draw(accepted)) catch e {
+  unit: Unit = if options.feet { :feet } else { :metres }
+  io.write_stdout(diagram.draw(accepted, unit)) catch e {
     return io.report(exit_output_lost, "flue: the diagram is incomplete: {e}")
   }
 

@@ -298,6 +298,212 @@ test "a defect beyond where the camera stopped, or a bad measure, is refused" wi
   })
 }
 
+test "--feet prints lengths, positions and totals in feet" with scenarios {
+  input = """
+    o pot
+    s rise =4.5: brick
+    j rise > pot
+    c rise
+    d rise @1.2: nest
+    d rise ^0.2-0.5: crack
+
+    """
+  stdout = """
+    ▲ OUTLET pot
+    │
+    █ rise  inspected, 14.8 ft          brick
+    █         ✗ DEFECT 13.1-14.1 ft up  crack
+    █         ✗ DEFECT 3.9 ft up        nest
+    1 section, all inspected, 2 defects recorded
+    14.8 ft seen of 14.8 ft measured
+
+    """
+  with_tool(() => {
+    expect run_command("--feet", input: input) == CommandResult { stdout }
+  })
+}
+
+test "--feet may come before or after the file's name" with scenarios {
+  arguments = each("notes.flue --feet", "--feet notes.flue")
+  notes = """
+    o pot
+    s rise =11.43
+    j rise > pot
+    c rise @0-3.81 ^0-3.81
+    d rise @3.81: nest
+    d rise ^1-2: mortar missing
+
+    """
+  stdout = """
+    ▲ OUTLET pot
+    │
+    ▒ rise  PARTLY INSPECTED, 37.5 ft
+    ▒         ✗ DEFECT 30.9-34.2 ft up     mortar missing
+    ░         NOT INSPECTED 12.5-25 ft up
+    ▒         ✗ DEFECT 12.5 ft up          nest
+    1 section, 1 PARTLY INSPECTED, 2 defects recorded
+    25 ft seen of 37.5 ft measured
+
+    """
+  scenarios.run(main, autostart: false, files: [("notes.flue", notes)], () => {
+    expect run_command(arguments) == CommandResult { stdout }
+  })
+}
+
+test "totals are added up in metres, and then converted" with scenarios {
+  input = """
+    o pot
+    s top mid low =1
+    s grate
+    j grate > low > mid > top > pot
+    c top mid low grate
+
+    """
+  stdout = """
+    ▲ OUTLET pot
+    │
+    █ top    inspected, 3.3 ft
+    █ mid    inspected, 3.3 ft
+    █ low    inspected, 3.3 ft
+    █ grate  inspected
+    4 sections, all inspected, 0 defects recorded
+    9.8 ft seen of 9.8 ft measured, 1 section not measured
+
+    """
+  with_tool(() => {
+    expect run_command("--feet -", input: input) == CommandResult { stdout }
+  })
+}
+
+test "in feet, rows keep their order, and a stretch can become a point" with scenarios {
+  input = """
+    o pot
+    s rise =7.62: 9 m of old liner
+    j rise > pot
+    c rise
+    d rise @1: chip
+    d rise @1-1.01: hairline crack
+    d rise @0.15: soot
+    d rise @0: debris
+    d rise: stain at 2 m
+
+    """
+  stdout = """
+    ▲ OUTLET pot
+    │
+    █ rise  inspected, 25 ft      9 m of old liner
+    █         ✗ DEFECT            stain at 2 m
+    █         ✗ DEFECT 3.3 ft up  hairline crack
+    █         ✗ DEFECT 3.3 ft up  chip
+    █         ✗ DEFECT 0.5 ft up  soot
+    █         ✗ DEFECT 0 ft up    debris
+    1 section, all inspected, 5 defects recorded
+    25 ft seen of 25 ft measured
+
+    """
+  with_tool(() => {
+    expect run_command("--feet", input: input) == CommandResult { stdout }
+  })
+}
+
+test "feet have commas for thousands, under each outlet" with scenarios {
+  input = """
+    o mill
+    s shaft =999.99
+    j shaft > mill
+    c shaft
+    d shaft @304.8: crack
+    o spare
+    s old =3.81
+    j old > spare
+
+    """
+  stdout = """
+    ▲ OUTLET mill
+    │
+    █ shaft  inspected, 3,280.8 ft
+    █          ✗ DEFECT 1,000 ft up  crack
+    1 section, all inspected, 1 defect recorded
+    3,280.8 ft seen of 3,280.8 ft measured
+
+    ▲ OUTLET spare
+    │
+    ░ old  NOT INSPECTED, 12.5 ft
+    1 section, 1 NOT INSPECTED, 0 defects recorded
+    0 ft seen of 12.5 ft measured
+
+    """
+  with_tool(() => {
+    expect run_command("--feet", input: input) == CommandResult { stdout }
+  })
+}
+
+test "--feet leaves texts as they were typed" with scenarios {
+  input = """
+    o pot: 1 m tall
+    s stack hearth
+    j hearth > stack > pot
+    c stack
+    d stack: crack at 2 m
+
+    """
+  stdout = """
+    ▲ OUTLET pot: 1 m tall
+    │
+    █ stack   inspected
+    █           ✗ DEFECT     crack at 2 m
+    ░ hearth  NOT INSPECTED
+    2 sections, 1 NOT INSPECTED, 1 defect recorded
+
+    """
+  with_tool(() => {
+    expect run_command("--feet", input: input) == CommandResult { stdout }
+  })
+}
+
+test "in feet, nothing that the camera missed looks inspected" with scenarios {
+  input = """
+    o pot
+    s rise =4.5
+    s low =3.7
+    j low > rise > pot
+    c rise @0-1.2 ^0-0.8
+    c low @0-1 @1.01-2
+    d rise @3.7: nest
+
+    """
+  stdout = """
+    ▲ OUTLET pot
+    │
+    ▒ rise  PARTLY INSPECTED, 14.8 ft
+    ▒         ✗ DEFECT 12.1 ft up           nest
+    ░         NOT INSPECTED 3.9-12.2 ft up
+    ▒ low   PARTLY INSPECTED, 12.1 ft
+    ░         NOT INSPECTED 6.5-12.1 ft up
+    ░         NOT INSPECTED 3.2-3.4 ft up
+    2 sections, 2 PARTLY INSPECTED, 1 defect recorded
+    13.1 ft seen of 26.9 ft measured
+
+    """
+  with_tool(() => {
+    expect run_command("--feet", input: input) == CommandResult { stdout }
+  })
+}
+
+test "--feet gives the same errors, in metres" with scenarios {
+  (input, error) = each(
+    ("o pot\ns rise =4.5\nj rise > pot\nc rise @0-1.2 ^0-0.8\nd rise @2: crack\n", "1.2-3.7 m up"),
+    ("o pot\ns rise =4.5\nj rise > pot\nc rise ^0-4.51\n", "only 4.5 m long"),
+    ("o pot\ns rise =15ft\nj rise > pot\n", "a number of metres"),
+    (bad_notes, "lost leads to no outlet"),
+  )
+  with_tool(() => {
+    refusal = run_command("--feet", input: input)
+    expect refusal.exit_code == 1 and refusal.stderr.contains(error)
+    expect refusal == run_command("", input: input)
+  })
+}
+
 test "a missing file or a wrong command line exits with 2" with scenarios {
   with_tool(() => {
     expect run_command("x")
@@ -312,6 +518,7 @@ test "the help gives the notation" with scenarios {
     expect help.contains("j hearth > stack > north")
     expect help.contains("s rise =4.5") and help.contains("c rise @0-1.2 ^0-0.8")
     expect help.contains(`"c flue #2" is refused`)
+    expect help.contains("--feet") and help.contains("distances in feet")
   })
 }
 

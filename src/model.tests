@@ -391,7 +391,7 @@ fn expect_agreement(house: House, seed: u64) {
   }
 
   expect_right_errors(house, page, [])
-  drawings = diagram.draw(accepted).split_text("\n\n").map(it => "{it}").sorted()
+  drawings = diagram.draw(accepted, :metres).split_text("\n\n").map(it => "{it}").sorted()
   expect drawings.size == outlet_count
   for outlet, drawing in drawings {
     drawn = drawing.lines()

@@ -1,26 +1,26 @@
 // What a diagram says to someone who reads it. The drawing's claims are in these terms.
 part of diagram
 
-spec fn is_drawing(text: [u8], draft: Plan) -> Bool {
+spec fn is_drawing(text: [u8], draft: Plan, unit: Unit) -> Bool {
   any diagrams: List<Text> {
-    text == diagrams.join("\n") and are_diagrams(diagrams, draft)
+    text == diagrams.join("\n") and are_diagrams(diagrams, draft, unit)
   }
 }
 
-spec fn are_diagrams(diagrams: [Text], draft: Plan) -> Bool {
+spec fn are_diagrams(diagrams: [Text], draft: Plan, unit: Unit) -> Bool {
   outlets = range_list(0, draft.parts.size).filter(at => draft.parts.get(at)?.kind == :outlet)
   diagrams.size == outlets.size
-    and every at, diagram in diagrams { is_diagram(diagram, draft, outlets[at]) }
+    and every at, diagram in diagrams { is_diagram(diagram, draft, outlets[at], unit) }
 }
 
 // A diagram's rows, what's listed below each section, and the text that shows them.
 data Sketch { rows: List<Row>, findings: List<List<Finding>>, flues: Text }
 
-spec fn is_diagram(text: [u8], draft: Plan, outlet: Int) -> Bool {
-  any sketch: Sketch { is_drawn_from(text, sketch, draft, outlet) }
+spec fn is_diagram(text: [u8], draft: Plan, outlet: Int, unit: Unit) -> Bool {
+  any sketch: Sketch { is_drawn_from(text, sketch, draft, outlet, unit) }
 }
 
-spec fn is_drawn_from(text: [u8], sketch: Sketch, draft: Plan, outlet: Int) -> Bool {
+spec fn is_drawn_from(text: [u8], sketch: Sketch, draft: Plan, outlet: Int, unit: Unit) -> Bool {
   part = draft.parts.get(outlet) else return false
   if not shows_joins(sketch.rows, draft, outlet) { return false }
   if sketch.rows.is_empty() {
@@ -28,16 +28,22 @@ spec fn is_drawn_from(text: [u8], sketch: Sketch, draft: Plan, outlet: Int) -> B
   }
 
   sections = drawn_sections(sketch.rows)
-  last_lines = totals(draft, sections) + "\n" + metres_line(draft, sections)
+  last_lines = totals(draft, sections) + "\n" + distances_line(draft, sections, unit)
   are_findings(sketch.findings, draft)
-    and is_table_of(sketch.flues, sketch.rows, sketch.findings, draft)
+    and is_table_of(sketch.flues, sketch.rows, sketch.findings, draft, unit)
     and text == heading_of(part) + "│\n" + sketch.flues + last_lines
 }
 
 // The proof stops at format_table, which pads the columns and has no claims.
-spec fn is_table_of(text: [u8], rows: [Row], findings: [List<Finding>], draft: Plan) -> Bool {
+spec fn is_table_of(
+  text: [u8],
+  rows: [Row],
+  findings: [List<Finding>],
+  draft: Plan,
+  unit: Unit,
+) -> Bool {
   any lines: List<List<Text>> {
-    lines == rows.flat_map(row => row_lines(draft, findings, row))
+    lines == rows.flat_map(row => row_lines(draft, findings, row, unit))
       and unicode.format_table(lines, []) returns _
       and text == unicode.format_table(lines, [])
   }
@@ -51,18 +57,24 @@ spec fn heading_of(outlet: plan.Part) -> [u8] {
     + "\n"
 }
 
-spec fn row_lines(draft: Plan, findings: [List<Finding>], row: Row) -> [[[u8]]] {
+spec fn row_lines(draft: Plan, findings: [List<Finding>], row: Row, unit: Unit) -> [[[u8]]] {
   margin = "│  ".repeat(row.depth)
   match row.item {
     :fork => [[margin + "├──┐"]]
     :gap => [[margin + "│"]]
-    :section(at) => section_lines(draft, at, findings.get(at) else [], margin)
+    :section(at) => section_lines(draft, at, findings.get(at) else [], margin, unit)
   }
 }
 
 // A section's own line says how much of it the camera saw, and any length. Then come where it
 // splits to, if it does, and each of its defects and missed stretches.
-spec fn section_lines(draft: Plan, at: Int, findings: [Finding], margin: [u8]) -> [[[u8]]] {
+spec fn section_lines(
+  draft: Plan,
+  at: Int,
+  findings: [Finding],
+  margin: [u8],
+  unit: Unit,
+) -> [[[u8]]] {
   part = draft.parts.get(at) else return []
   is_partial = not gaps_in(draft, at).is_empty()
   wall = margin + if is_partial { "▒" } else if part.is_traversed { "█" } else { "░" }
@@ -74,27 +86,37 @@ spec fn section_lines(draft: Plan, at: Int, findings: [Finding], margin: [u8]) -
     "NOT INSPECTED"
   }
 
-  length = if part.coverage is some(it) { ", " + number_text(it.length) + " m" } else { "" }
+  length = if part.coverage is some(it) { ", " + distance_text(it.length, unit) } else { "" }
   exits = exits_from(draft.joins, at).map(to => draft.parts.get(to)?.name.text else "")
   [[wall + " " + part.name.text, label + length, part.description]]
     + (if exits.size > 1 { [[wall, "  ↑ SPLITS", "into " + exits.join(", ")]] } else { [] })
-    + findings.map(finding => finding_line(finding, margin, wall))
+    + findings.map(finding => finding_line(finding, margin, wall, unit))
 }
 
-spec fn finding_line(finding: Finding, margin: [u8], wall: [u8]) -> [[u8]] {
+spec fn finding_line(finding: Finding, margin: [u8], wall: [u8], unit: Unit) -> [[u8]] {
   match finding {
     :defect(none, description) => [wall, "  ✗ DEFECT", description]
     :defect(some(span), description) => [
       wall,
-      "  ✗ DEFECT " + ends_text(span.low, span.high) + " m up",
+      "  ✗ DEFECT " + position_text(nearest(unit, span.low), nearest(unit, span.high), unit),
       description,
     ]
-    :missed(stretch) => missed_line(stretch, margin)
+    :missed(stretch, length) => missed_line(stretch, length, margin, unit)
   }
 }
 
-spec fn missed_line(stretch: Stretch, margin: [u8]) -> [[u8]] {
-  [margin + "░", "  NOT INSPECTED " + ends_text(stretch.low, stretch.high) + " m up"]
+spec fn missed_line(stretch: Stretch, length: Int, margin: [u8], unit: Unit) -> [[u8]] {
+  position = position_text(missed_from(unit, stretch), missed_to(unit, stretch, length), unit)
+  [margin + "░", "  NOT INSPECTED " + position]
+}
+
+spec fn distance_text(centimetres: Int, unit: Unit) -> [u8] {
+  number_text(nearest(unit, centimetres)) + if unit == :feet { " ft" } else { " m" }
+}
+
+// The ends are in hundredths of the unit.
+spec fn position_text(low: Int, high: Int, unit: Unit) -> [u8] {
+  ends_text(low, high) + if unit == :feet { " ft up" } else { " m up" }
 }
 
 // Whether each part has just its own defects and missed stretches, in order.
@@ -120,13 +142,14 @@ spec fn goes_above(first: Finding, second: Finding) -> Bool {
 spec fn span_of(finding: Finding) -> Span? {
   match finding {
     :defect(span, _) => span
-    :missed(stretch) => stretch
+    :missed(stretch, _) => stretch
   }
 }
 
 spec fn findings_in(draft: Plan, section: Int) -> [Finding] {
-  gaps = gaps_in(draft, section).map(stretch => Finding.missed(stretch))
-  defects_in(draft.defects, section) + gaps
+  defects = defects_in(draft.defects, section)
+  pooled = draft.parts.get(section)?.coverage else return defects
+  defects + gaps_in(draft, section).map(stretch => Finding.missed(stretch, pooled.length))
 }
 
 // The stretches that the camera missed, in a section that it went into.
@@ -162,14 +185,14 @@ spec fn totals(draft: Plan, sections: [Size]) -> [u8] {
 }
 
 // Only the sections that have a length are added up, and the line says how many others there are.
-spec fn metres_line(draft: Plan, sections: [Size]) -> [u8] {
+spec fn distances_line(draft: Plan, sections: [Size], unit: Unit) -> [u8] {
   unmeasured = sections.count(at => draft.parts.get(at)?.coverage is none)
   if unmeasured == sections.size { return "" }
 
-  number_text(sections.sum(at => centimetres_seen(draft, at)))
-    + " m seen of "
-    + number_text(sections.sum(at => centimetres_measured(draft, at)))
-    + " m measured"
+  distance_text(sections.sum(at => centimetres_seen(draft, at)), unit)
+    + " seen of "
+    + distance_text(sections.sum(at => centimetres_measured(draft, at)), unit)
+    + " measured"
     + (if unmeasured == 0 { "" } else { ", " + decimal_with_commas(unmeasured) })
     + (if unmeasured == 1 { " section not measured" } else { "" })
     + (if unmeasured > 1 { " sections not measured" } else { "" })

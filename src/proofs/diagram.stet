@@ -47,9 +47,9 @@ proof fn route_is_drawn(draft: Plan, part: Int, steps: Int) {
   }
 }
 
-proof fn found_diagram(text: [u8], sketch: Sketch, draft: Plan, outlet: Int) {
-  require is_drawn_from(text, sketch, draft, outlet)
-  claim is_diagram(text, draft, outlet)
+proof fn found_diagram(text: [u8], sketch: Sketch, draft: Plan, outlet: Int, unit: Unit) {
+  require is_drawn_from(text, sketch, draft, outlet, unit)
+  claim is_diagram(text, draft, outlet, unit)
 }
 
 proof fn defects_are_counted(listed: [Finding], draft: Plan, at: Int) {
