@@ -85,6 +85,7 @@ const descriptions: List<Text> = [
   "✗ DEFECT",
   "brick #3: gap > 5 mm",
   "煙突",
+  "1.5 m of old liner",
 ]
 
 fn House.description(self, part: Int) -> Str {
@@ -294,6 +295,61 @@ fn facts_drawn(lines: [Str], outlet: Int) -> List<Text> {
   facts.sorted()
 }
 
+fn feet(metres_typed: Str) -> F64 { (metres_typed.to_float() else panic("a number")) / 0.3048 }
+
+fn to_tenth(number: F64) -> F64 { (number * 10.0).round() / 10.0 }
+
+// A missed stretch has the nearest tenths too, unless they'd leave some of it looking inspected.
+// `top` is its section's printed length. No distance here is a whole tenth of a foot, except 0.
+fn place_in_feet(place: Str, is_missed: Bool, top: F64) -> Text {
+  (first, second) = place.cut('-')
+  (real_low, real_high) = (feet(first), feet(second else first))
+  var low = to_tenth(real_low), high = to_tenth(real_high)
+  if is_missed and low > real_low { low -= 0.1 }
+  if is_missed and high < real_high and high < top { high += 0.1 }
+
+  var ends = [low, high].map(end => end.to_fixed(1).without_trailing_zeros())
+  ends.dedup()
+  ends.join("-")
+}
+
+// Converts each distance in a label or in the last line. `top` is kept from a section's own label.
+fn converted(label: Str, edit top: F64) -> Text {
+  var words = label.words().map(word => "{word}")
+  for at in 1..words.size {
+    if words[at] != "m" { continue }
+
+    is_position = label.ends_with(" up")
+    if not is_position { top = to_tenth(feet(words[at - 1])) }
+    words[at - 1] = place_in_feet(words[at - 1], is_position and label.starts_with("NOT"), top)
+    words[at] = "ft"
+  }
+
+  words.join(" ")
+}
+
+// A line's drawing, label and text. The last line is all label.
+fn columns_of(line: Str) -> (Text, Text, Text) {
+  if line.contains(" seen of ") { return ("", line, "") }
+
+  var rest = line
+  while rest.strip_prefix("│  ") is some(inner) { rest = inner }
+  (drawn, labeled) = next_column(rest)
+  (label, text) = next_column(labeled)
+  (line.trim_suffix(rest) + drawn, label, text)
+}
+
+// The diagram in feet is the one in metres, line for line, with only its distances converted.
+fn expect_same_in_feet(in_metres: Str, in_feet: Str) {
+  var top = 0.0
+  expected = in_metres.lines().map(line => {
+    (drawn, label, text) = columns_of(line)
+    (drawn, converted(label, edit top), text)
+  })
+
+  expect in_feet.lines().map(line => columns_of(line)) == expected
+}
+
 fn parts_named_in(text: Str) -> List<Int> {
   text.split_in(ascii_set(" ,:")).filter_map(word => (try word.strip_prefix("p")).to_int())
 }
@@ -391,7 +447,9 @@ fn expect_agreement(house: House, seed: u64) {
   }
 
   expect_right_errors(house, page, [])
-  drawings = diagram.draw(accepted, :metres).split_text("\n\n").map(it => "{it}").sorted()
+  in_metres = diagram.draw(accepted, :metres)
+  expect_same_in_feet(in_metres, diagram.draw(accepted, :feet))
+  drawings = in_metres.split_text("\n\n").map(it => "{it}").sorted()
   expect drawings.size == outlet_count
   for outlet, drawing in drawings {
     drawn = drawing.lines()
@@ -484,7 +542,7 @@ test "measured houses agree with the model, wherever a defect is put" (seed: u64
 
   for section in house.sections() {
     if rng.chance(0.2) { house.traversed.add(section) }
-    length = rng.choice([1, 2, 30, 105, 300]) else panic("lengths")
+    length = rng.choice([1, 2, 30, 105, 300, 370]) else panic("lengths")
     if rng.chance(0.2) { continue }
 
     house.lengths[section] = length
