@@ -59,6 +59,9 @@ awk -v count=$count 'BEGIN {
 test "$(grep -c '^░  *NOT INSPECTED 500-999.99 m up$' out)" = $count
 test "$(tail -n 2 out)" = '200,000 sections, 200,000 PARTLY INSPECTED, 200,000 defects recorded
 100,000,000 m seen of 199,998,000 m measured'
+"$PROGRAM" notes --feet > out
+test "$(grep -c '^░  *NOT INSPECTED 1,640.4-3,280.8 ft up$' out)" = $count
+test "$(tail -n 1 out)" = '328,083,989.5 ft seen of 656,161,417.3 ft measured'
 
 # Writes notes in which the camera saw every other centimetre of one section, four times over, with
 # a defect for each run. It's at the run's bottom, and reaches down by the given centimetres.
@@ -79,6 +82,9 @@ write_stripes 0
 test "$(grep -c '^░' out)" = 49999
 test "$(tail -n 2 out)" = '1 section, 1 PARTLY INSPECTED, 200,000 defects recorded
 500 m seen of 999.99 m measured'
+"$PROGRAM" --feet notes > out
+test "$(grep -c '^░' out)" = 49999
+test "$(tail -n 1 out)" = '1,640.4 ft seen of 3,280.8 ft measured'
 
 write_stripes 1
 expect_refused '199,996 errors'
