@@ -247,6 +247,10 @@ fn Layout.section_cells(self, at: Size, margin: Str) -> List<List<Text>> {
   }
 
   for finding in @findings[at] { lines.push(finding.cells(margin, wall, @unit)) }
+  prove if part.is_traversed and part.coverage is some(pooled) {
+    every stretch in pooled.missed { @findings[at].has(:missed(stretch, pooled.length)) }
+  }
+
   lines
 }
 
