@@ -144,7 +144,6 @@ pub proof fn missed_stretch_is_covered(unit: Unit, stretch: Stretch, length: Len
   claim excess(unit, high, stretch.high) >= 0 or high == nearest(unit, length)
   claim high <= nearest(unit, length)
   claim 0 <= low <= high by {
-    prove stretch.low * 1000 / 3048 <= (stretch.high * 1000 + 3047) / 3048
     prove stretch.low * 1000 / 3048 <= (length * 1000 + 1524) / 3048
   }
 

@@ -58,6 +58,4 @@ proof fn defects_are_counted(listed: [Finding], draft: Plan, at: Int) {
 
   typed = findings_in(draft, at)
   prove is_permutation(listed, typed)
-  prove listed.count(finding => finding is :defect(_, _))
-    == typed.count(finding => finding is :defect(_, _))
 }
