@@ -7,6 +7,7 @@ diagram.
     stet release -o out/flue
     out/flue examples/mill-lane.flue
     out/flue < examples/mill-lane.flue
+    out/flue --feet examples/nest.flue
 
 It exits with 0 for a diagram, 1 for bad notes, 2 for a wrong command line or an unreadable file,
 and 3 if the diagram couldn't be written.
@@ -74,6 +75,28 @@ examples/nest.flue has the four lines above, under a pot:
 
 Positions always print from the bottom. The last line is there only if some section under the outlet
 has a length. It adds up those that do, and counts any others, as in `, 2 sections not measured`.
+
+## Feet
+
+With `--feet`, before or after the file's name, the diagram gives its distances in feet. Notes and
+errors stay in metres, and names and texts print as they were typed. examples/nest.flue becomes:
+
+    ▲ OUTLET pot
+    │
+    ▒ rise  PARTLY INSPECTED, 14.8 ft       brick
+    ▒         ✗ DEFECT 13.1-14.1 ft up      crack
+    ░         NOT INSPECTED 3.9-12.2 ft up
+    ▒         ✗ DEFECT 3.9 ft up            nest
+    1 section, 1 PARTLY INSPECTED, 2 defects recorded
+    6.6 ft seen of 14.8 ft measured
+
+Everything is worked out in metres, including the totals and the order of the rows, and only what's
+printed is converted. A foot is exactly 0.3048 m, and a number is the nearest tenth of one. A stretch
+whose ends come to the same number prints as a point.
+
+The exception is a `NOT INSPECTED` stretch, which is rounded outward, so that nothing that the camera
+missed looks inspected. Above, 3.7 m is 12.14 ft, and prints as 12.2. Such a stretch never runs past
+its section's printed length.
 
 ## An example
 
@@ -162,12 +185,14 @@ Proved, of the drawing (src/reading.stet says how a diagram is read):
   entered it, and otherwise `▒` and "PARTLY INSPECTED". Its length, its description, where it splits
   to and all its defects are beside it.
 - Every centimetre that the camera missed of a partly inspected section is in one of its
-  "NOT INSPECTED" rows, and none that it saw is. Those rows and the defects are in the order that
-  NOTES.md gives.
+  "NOT INSPECTED" rows, and in metres, none that it saw is. In feet, each end of such a row is less
+  than a tenth out, and falls short only where it stops at the section's printed length. Those rows
+  and the defects are in the order that NOTES.md gives.
 - The totals count the sections that are drawn, those of them that weren't inspected or only partly,
   and their defects. They say "all inspected" only if all were.
-- The metres line adds up the lengths of the sections that are drawn, and counts each centimetre
-  that was seen of them once, however the runs overlap.
+- The line of distances adds up the lengths of the sections that are drawn, and counts each
+  centimetre that was seen of them once, however the runs overlap.
+- Each length, defect's position and total is exact in metres, and the nearest tenth in feet.
 
 Those proofs go as far as the text in each column. The library's `unicode.format_table` then pads
 the columns. That it changes nothing else is only tested, on every character that notes may have.
@@ -176,16 +201,17 @@ Proved, of the command:
 
 - Unless the notes are accepted, nothing but the help goes to standard output. Notes that are
   refused exit with 1.
-- It reads at most once, and what it writes is the whole drawing of all that it read. Accepted notes
-  exit with 0 exactly when that was written.
+- It reads at most once, and what it writes is the whole drawing of all that it read, in the unit
+  that was asked for. Accepted notes exit with 0 exactly when that was written.
+- The same notes are accepted with `--feet` as without it.
 
 These are only tested:
 
 - Reading the right file, reading each line's text and numbers, and deciding which spellings are the
   same name.
-- The help, and exiting with 2 for a wrong command line or an unreadable file.
+- The help, reading the command line, and exiting with 2 for a wrong one or an unreadable file.
 - That errors are printed, give the right lines, sections and missed stretches, and stay in
-  proportion to the notes however many loops there are.
+  proportion to the notes however many loops there are, and that `--feet` doesn't change them.
 - That no section is drawn twice under one outlet, and so that its totals count each section once.
 - The order of the branches, and the gap after a side branch.
 - That notes with no measures give the very same diagram as they did before there were measures.
@@ -199,6 +225,7 @@ These are only tested:
 The tests type generated notes with chains, lists, commas, comments and mixed case, and check that
 they're read as they were meant. They read whole diagrams and errors back, and compare them with a
 plain model, for every way of joining three sections and two outlets, and for larger generated
-surveys with their lines shuffled. For measures, the model looks at every half centimetre.
+surveys with their lines shuffled. For measures, the model looks at every half centimetre. It
+also converts each diagram to feet, line by line.
 test/large.sh runs the built program on surveys of 200,000 sections, and on one section with 200,000
 runs and as many defects.
