@@ -67,8 +67,8 @@
 - In feet, a missed stretch's lower end is rounded down and its upper end up, though never past the
   section's printed length. So it can overlap its neighbor, or a defect that was seen at its edge.
   It prints as a point only if it's wholly above that printed length.
-- In feet, a length of 0.01 m prints as `0 ft`. The totals are each the nearest tenth, so the two can
-  be equal though a little was missed. The section's rows and the line above still say that it was.
+- In feet, a length of 0.01 m prints as `0 ft`. The totals are each the nearest tenth, so the two
+  can be equal though a little was missed. The section's rows and the line above still say so.
 - A section may lead to several outlets. It's drawn under each, and marked as splitting.
 - A section that splits counts in the totals of each outlet that it leads to, as do those below it.
   So do their metres.

@@ -91,12 +91,12 @@ errors stay in metres, and names and texts print as they were typed. examples/ne
     6.6 ft seen of 14.8 ft measured
 
 Everything is worked out in metres, including the totals and the order of the rows, and only what's
-printed is converted. A foot is exactly 0.3048 m, and a number is the nearest tenth of one. A stretch
-whose ends come to the same number prints as a point.
+printed is converted. A foot is exactly 0.3048 m, and a number is the nearest tenth of one. A
+stretch whose ends come to the same number prints as a point.
 
-The exception is a `NOT INSPECTED` stretch, which is rounded outward, so that nothing that the camera
-missed looks inspected. Above, 3.7 m is 12.14 ft, and prints as 12.2. Such a stretch never runs past
-its section's printed length.
+The exception is a `NOT INSPECTED` stretch, which is rounded outward, so that nothing that the
+camera missed looks inspected. Above, 3.7 m is 12.14 ft, and prints as 12.2. Such a stretch never
+runs past its section's printed length.
 
 ## An example
 
