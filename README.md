@@ -156,12 +156,14 @@ wasn't. Each section leads into the nearest one above it on its line, and `├�
 
 ## What's proved, and what's tested
 
-The proofs start from the lines as they were read, and hold for any run that doesn't crash.
+The proofs start once each line has been read as names, numbers and text, and hold for any run that
+doesn't crash. "Accepted" means that the notes passed the checks below. That the command then goes
+on to print their diagram is only tested.
 
 Proved, of which notes are accepted:
 
-- Notes whose lines can be read are accepted exactly when all of these hold. So good notes are
-  never refused, whatever the order of their lines, and bad ones always are.
+- Notes whose lines can be read are accepted exactly when all of these hold, whatever the order of
+  their lines and with or without `--feet`:
   - They declare something, each name that they use is declared exactly once, and no outlet is
     used as a section.
   - Every point and stretch is in a section that has a length, and stays within it.
@@ -170,29 +172,31 @@ Proved, of which notes are accepted:
     stretch, or the whole section if it has no position.
   - Every section leads to an outlet.
   - The joins form no loop, whichever way their arrows point. A repeated join counts once.
-- An accepted survey has just the declarations, lengths, descriptions, joins and defects of its
-  notes, each with the part that it named, and each defect at the place that it gave. A section
-  counts as entered exactly when a cam line names it, and a centimetre as seen exactly when a cam
-  line covers it.
+- No outlet, section, length, description, join or defect in accepted notes is lost, made up or
+  moved.
+- The camera counts as having entered a section exactly when a cam line names it, and as having seen
+  a centimetre exactly when a cam line covers it.
 - A refusal has at least one error.
 
 Proved, of the drawing (src/reading.stet says how a diagram is read):
 
 - There's one diagram for each outlet, in the order of their declarations.
 - A diagram has every section that leads to its outlet, and no other, so none is left out of the
-  drawing. Following a section's line upward brings you to a part that it's joined to.
+  drawing. Following a section's line upward brings you to what it leads into.
 - A section has `█` and "inspected" if the camera saw all of it, `░` and "NOT INSPECTED" if it never
   entered it, and otherwise `▒` and "PARTLY INSPECTED". Its length, its description, where it splits
   to and all its defects are beside it.
-- Every centimetre that the camera missed of a partly inspected section is in one of its
-  "NOT INSPECTED" rows, and in metres, none that it saw is. In feet, each end of such a row is less
-  than a tenth out, and falls short only where it stops at the section's printed length. Those rows
-  and the defects are in the order that NOTES.md gives.
+- In metres, a partly inspected section's "NOT INSPECTED" rows cover exactly what the camera missed.
+  In feet, they cover all that it missed up to the section's printed length, and each end is less
+  than a tenth of a foot out.
+- A section's defects with no position come first. Its other defects and its missed stretches follow
+  from the top down.
 - The totals count the sections that are drawn, those of them that weren't inspected or only partly,
   and their defects. They say "all inspected" only if all were.
 - The line of distances adds up the lengths of the sections that are drawn, and counts each
   centimetre that was seen of them once, however the runs overlap.
-- Each length, defect's position and total is exact in metres, and the nearest tenth in feet.
+- Each length, defect's position and total distance is exact in metres, and the nearest tenth in
+  feet.
 
 Those proofs go as far as the text in each column. The library's `unicode.format_table` then pads
 the columns. That it changes nothing else is only tested, on every character that notes may have.
@@ -201,17 +205,18 @@ Proved, of the command:
 
 - Unless the notes are accepted, nothing but the help goes to standard output. Notes that are
   refused exit with 1.
-- It reads at most once, and what it writes is the whole drawing of all that it read, in the unit
-  that was asked for. Accepted notes exit with 0 exactly when that was written.
-- The same notes are accepted with `--feet` as without it.
+- Any drawing that it prints is of all the notes that it read, in the unit that was asked for.
+- Accepted notes exit with 0 exactly when their whole drawing was written.
 
 These are only tested:
 
 - Reading the right file, reading each line's text and numbers, and deciding which spellings are the
   same name.
+- That `--feet` gives a diagram for just the notes that get one without it, and the same errors for
+  the rest.
 - The help, reading the command line, and exiting with 2 for a wrong one or an unreadable file.
 - That errors are printed, give the right lines, sections and missed stretches, and stay in
-  proportion to the notes however many loops there are, and that `--feet` doesn't change them.
+  proportion to the notes however many loops there are.
 - That no section is drawn twice under one outlet, and so that its totals count each section once.
 - The order of the branches, and the gap after a side branch.
 - That notes with no measures give the very same diagram as they did before there were measures.
