@@ -59,3 +59,62 @@ Each of these follows the rules as they're written, but could mislead someone. T
 
 The size gaps that NOTES.md names need contrived notes. A split into 4,000 outlets prints 108 MB in
 0.6 s, and a cam line with 3,000 names and 3,000 stretches prints 436 MB in 6 s.
+
+## 2027-01-06, of b9fb0af (a second look, at the same code)
+
+I too found no wrong diagram, no bad notes accepted, no good notes refused and no crash. There's one
+more harmless bug, in an error. The bug and the seven cases above are still open.
+
+### What I tried
+
+- 8,000 random surveys with no measures (3,776 accepted), of up to 70 sections, with splits and wide
+  or accented names. A model of my own gave each whole diagram, with its branches, gaps and columns,
+  and each error for a loop, a stranded group or an unseen defect. The released program printed the
+  same as the plain build.
+- 500 long flues with overlapping loops. Each of the 938 errors that were cut short had the right
+  joins and lines, and stopped at exactly 20 repeats.
+- NOTES.md's rules 9 and 11, by building earlier commits. On 6,000 altered examples, everything
+  printed as it did before `--feet`. The 869 that were accepted before there were measures gave the
+  same diagrams as at ebe0ba3 and fc28aa3.
+- Every letter and digit of Unicode 14 in a name, in each case and with accents typed both ways,
+  against Python's matching. No two names were wrongly merged or kept apart.
+- About 90 notes by hand, such as prose, wrapped lines, names of two words and mistyped numbers.
+  Also UTF-16, Latin-1, lines that end in CR alone, and 20 MB of random bytes, which were refused.
+- A chain of 200,000 joins on one line, as many splits or stranded sections, and a name with 400,000
+  accents. Each took under 2 s. 600,000 random joins took 5 s.
+
+### Bug
+
+1. **An error's quote leaves out the control character that it's about, at either end of the line.**
+   - Input: `o pot / s a / j a > pot / c a`, with the last line ending in CR CR LF, as when a file's
+     line endings have been converted twice.
+   - Right answer: the quote shows `�` for the stray CR. NOTES.md says that it has `�` for whatever
+     isn't safe to print, and it does for a CR in mid-line.
+   - It printed `can't read "c a": this line has a control character, U+000D`. U+000B, U+000C and
+     U+0085 vanish in the same way, so a line with just a form feed gives `can't read ""`. The notes
+     are still rightly refused, with the right line and code.
+
+### For the owner to decide
+
+As above, each follows the rules as they're written, and the worst is first.
+
+1. **A name of two words, typed the same way each time, silently becomes two sections.**
+   `o pot / s kitchen flue =4 / j kitchen flue > pot / c kitchen flue / d kitchen flue: crack` draws
+   a junction that isn't there, with `2 defects recorded` and `8 m seen of 8 m measured`. Likewise
+   `o north pot` makes two outlets, and the flue `SPLITS` into them. README.md says that a name is
+   one word, but the help doesn't. Should it?
+2. **A colon that's typed for a decimal point moves a defect, even to where the camera went.** In a
+   4 m section, `c a @0-1 / d a @1:50: crack` is accepted, as `DEFECT 1 m up` with the text
+   `50: crack`. With `@1.50` it's refused. Should a colon between a measure and a digit be refused?
+3. **A line of prose that starts with "outlet" is accepted.** A defect that wraps, as in
+   `d a: crack below the / outlet flashing`, is drawn as `crack below the`, and there's a new outlet
+   called `flashing`. `Outlet needs a cowl` makes three. Each is shown as having no section, but the
+   exit code is 0. Should an outlet with no sections be refused?
+4. **A `#` remark after a colon is printed on the customer's copy.** `d a: crack # quote 900` prints
+   all of that text, though the same remark after `c a` is hidden.
+5. **A section that's named twice on one defect line gets the defect twice.** `d a A: crack` gives
+   `2 defects recorded`. NOTES.md allows that of a repeated defect, but on one line it's more likely
+   a slip for another section's name.
+
+One more size gap, which NOTES.md doesn't name, also needs contrived notes. A line's text is printed
+for each of its names, so 3,000 names with a description of 100 KB print 300 MB, in 1.3 s.
