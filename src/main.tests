@@ -126,6 +126,18 @@ test "two pasted files can be joined end to end, and keep their texts" with scen
   })
 }
 
+test "a file that's joined to the end of a comment is refused, and not lost" with scenarios {
+  first = "\u{feff}o pot\ns a\nj a > pot\nc a\n# end"
+  second = "\u{feff}d a: crack\n"
+  stderr = "stdin:5: can't read \"# end\u{feff}d a: crack\": "
+    + "this line has a byte order mark, U+FEFF, after its start; "
+    + "if files were joined, a newline may be missing before it\n"
+    + "flue: 1 error, so no diagram was drawn\n"
+  with_tool(() => {
+    expect run_command("", input: first + second) == CommandResult { exit_code: 1, stderr }
+  })
+}
+
 test "a section that the camera saw some of is drawn as partly inspected" with scenarios {
   input = """
     o pot
