@@ -429,6 +429,27 @@ test "only one byte order mark is skipped, and only at the very start of a line"
   expect errors_in(input).map(error => error.contains("U+FEFF")) == [true]
 }
 
+test "wherever a file ends, one with a mark that's joined to it starts a line, or is refused" (
+  first_keyword: typist.Keyword,
+  second_keyword: typist.Keyword,
+  seed: u64,
+) {
+  var rng = random.new(seed)
+  whole = typist.type_up([any_line(first_keyword, edit rng)], edit rng).text.into_bytes()
+  second = any_line(second_keyword, edit rng).typed(edit rng)
+  for end in 0..=whole.size {
+    first = whole[..end]
+    joined = concat([first, "\u{feff}", second])
+    if first.is_empty() or first.ends_with("\n") {
+      expect parse(joined) == parse(concat([first, second]))
+    } else {
+      [error] = errors_in(joined) else panic("a joined line gets one error")
+      expect error.starts_with("{first.split('\n').count()}: ")
+      expect error.contains("U+FEFF") and error.contains("a newline may be missing")
+    }
+  }
+}
+
 test "a defect needs something that can be seen, and a description doesn't" {
   for blank in all_texts(invisibles_and_joiners + [" ", "\u{a0}"], 3) {
     expect errors_in("d a:{blank}").map(error => error.contains("and then the defect")) == [true]
