@@ -18,7 +18,8 @@
    that wasn't inspected never looks as if it was.
 6. Good notes are never refused, whatever order I typed their lines in.
 7. A word such as `#2` among my names never silently hides itself or the rest of its line.
-8. No accepted name holds U+00AD, U+200B, U+2060 or U+FEFF.
+8. No accepted name holds U+00AD, U+200B or U+2060, and no accepted line holds U+FEFF, except as its
+   first character.
 9. Notes that were accepted before, and that today's rules don't refuse, give the very same diagram.
    The rules for measures refuse none of them.
 10. Every centimetre that the camera missed is shown as not inspected. An outlet's totals count each
@@ -33,7 +34,8 @@
   and the next waits until it's mended.
 - The error for a line that can't be read quotes it, with `�` for whatever isn't safe to print.
 - Such a line gets one error. Text that isn't safe to print comes first. Next come an invisible
-  character and a word such as `#2`, which are both given if the line has both, and then the rest.
+  character and a word such as `#2`, which are both given if the line has both. A byte order mark
+  after the line's start is always given, after any of those. Then come the rest.
 - A line gets one error for each section that its measures don't fit, which gives the first such
   measure. A name that's undeclared, or is an outlet's, gets only the error for that. A name that's
   declared twice has the length of its first declaration.

@@ -33,12 +33,16 @@ A line that begins with `#`, after any spaces, is a comment. Further along, and 
 such word is refused, as in `c flue #2`: close up the name, as `flue#2`, or put a space after the
 `#`. But `c flue # 2` still has a comment, so it marks `flue` as inspected, with no error.
 
-Pasted notes can have characters that nobody can see. One byte order mark is skipped at the start of
-any line, so files can be joined end to end. Apart from that, a keyword or a name is refused if it
-has U+00AD, U+200B, U+2060 or U+FEFF. The joiners U+200C and U+200D are allowed inside a name. All
-six are allowed in comments, and kept in descriptions and defects, but a defect that has only those
-and spaces is refused. Names can still look alike in other ways, as when one has a joiner, or a
-Cyrillic `а` for a Latin `a`.
+Files can be joined end to end, but each must end with a newline. Otherwise the next file's first
+line runs on from its last, and can be lost in a comment or a text. A byte order mark, U+FEFF, is
+skipped as a line's first character and refused anywhere else, even in a comment or a text. That
+catches the slip if the next file starts with a mark. Without one, nobody can tell.
+
+Pasted notes can have other characters that nobody can see. A keyword or a name is refused if it has
+U+00AD, U+200B or U+2060. The joiners U+200C and U+200D are allowed inside a name. All five are
+allowed in comments, and kept in descriptions and defects, but a defect that has only those and
+spaces is refused. Names can still look alike in other ways, as when one has a joiner, or a Cyrillic
+`а` for a Latin `a`.
 
 ## Measures
 
@@ -221,9 +225,9 @@ These are only tested:
 - The order of the branches, and the gap after a side branch.
 - That notes with no measures give the very same diagram as they did before there were measures.
 - That a word such as `#2` never hides part of a line, and that a defect with only spaces,
-  joiners and the four invisible characters is refused.
-- That a name with one of the four invisible characters gets an error. Each name is also checked for
-  them at run time, as it's stored.
+  joiners and invisible characters is refused.
+- That a name with U+00AD, U+200B or U+2060 gets an error, as does a line with U+FEFF after its
+  start. Each name is also checked for all four at run time, as it's stored.
 - That it never crashes or hangs. Indexes, the ranges of measures, and four assumptions that end in
   a `panic`, are checked at run time.
 

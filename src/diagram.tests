@@ -162,7 +162,7 @@ test "every character that the notes may have is drawn as it was typed" {
   chars = List
     .filled_by(0x10000, at => at + plane * 0x10000)
     .filter_map(code => Char.of(u32(code)))
-    .filter(char => not char.is_unsafe_to_print())
+    .filter(char => not char.is_unsafe_to_print() and char != '\u{feff}')
   text = "x{chars.map(char => "{char}").join("")}x"
   drawn = diagram_of("o pot\ns a: {text}\nj a > pot\nc a\nd a: {text}").lines()
   expect drawn[2].strip_suffix(text) == "█ a  inspected   "

@@ -70,8 +70,7 @@ fn quoted(bytes: [u8]) -> Text {
 }
 
 fn Notes.add_line(edit self, bytes: [u8], line: Int) {
-  (head, text) = split_line(printable_text(bytes))
-  refuse_misleading(head)
+  (head, text) = head_and_text(bytes)
   first_word = unicode.words(head).first() else {
     if text.is_empty() { return }
     fail BadLine { message: "this line needs a keyword and a name before its colon" }
@@ -123,6 +122,28 @@ fn Notes.declare(edit self, kind: Kind, names: [Name], length: Length?, descript
   }
 }
 
+// Splits a line, unless it isn't what it looks like. The error then gives each such fault.
+fn head_and_text(bytes: [u8]) -> (Text, Text) {
+  var faults = List<Text>()
+  (head, text) = split_line(printable_text(bytes)) catch BadLine { message } {
+    faults.push(message)
+    ("", "")
+  }
+
+  faults += misleading_words(head)
+
+  // The next file's first line would be lost in a comment or a text, so those are searched too.
+  if bytes.contains(byte_order_mark) {
+    faults.push(
+      "this line has a byte order mark, U+FEFF, after its start; "
+        + "if files were joined, a newline may be missing before it"
+    )
+  }
+
+  if not faults.is_empty() { fail BadLine { message: faults.join("; also, ") } }
+  (head, text)
+}
+
 // Control characters could redraw the diagram on a terminal, or hide a note inside a comment, so
 // they're refused everywhere. A tab is just a space.
 fn printable_text(bytes: [u8]) -> Text {
@@ -149,14 +170,14 @@ fn looks_blank(text: Str) -> Bool {
   text.chars.all(char => char.is_space() or is_invisible(char) or is_joiner(char))
 }
 
-// Refuses words that aren't what they look like. One word can have both faults, as when a
-// zero-width space follows a #, so the error gives both.
-fn refuse_misleading(head: Str) {
+// Says what's wrong with words that aren't what they look like. One word can have both faults, as
+// when a zero-width space follows a #. A byte order mark has a message of its own.
+fn misleading_words(head: Str) -> List<Text> {
   // Most lines can have neither, and this is much quicker than looking at each character.
-  if head.is_ascii() and not head.has('#') { return }
+  if head.is_ascii() and not head.has('#') { return [] }
 
   var faults = List<Text>()
-  if head.chars.first_where(char => is_invisible(char)) is some(char) {
+  if head.chars.first_where(char => is_invisible(char) and char != '\u{feff}') is some(char) {
     code = code_point(char)
     faults.push("a keyword or a name has an invisible character, {code}; type the line again")
   }
@@ -168,7 +189,7 @@ fn refuse_misleading(head: Str) {
     )
   }
 
-  if not faults.is_empty() { fail BadLine { message: faults.join("; also, ") } }
+  faults
 }
 
 // Returns what's before and after the colon, without any comment.

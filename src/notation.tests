@@ -361,18 +361,23 @@ test "a word that begins with # is a comment only before a space, or first on it
     for word in ["#{next}", "##", "#:", "#, b", "#2 # why", "#2: crack"] {
       [error] = errors_in("{start}{space}{word}") else panic("one error")
       expect error.contains("close up the name") and error.contains("put a space after the #")
+      if word.contains("\u{feff}") { continue }  // No comment may have a byte order mark.
+
       expect parse("{word}\n{space}{space}{word}") == Notes {}
       expect parse("c a{space}#{space}{word}\nc b{space}#\r\n") == parse("c a\nc b")
     }
   }
 }
 
+// A byte order mark is invisible too, but has its own rule.
 const invisibles: List<(Text, Text)> = [
   ("\u{ad}", "U+00AD"),
   ("\u{200b}", "U+200B"),
   ("\u{2060}", "U+2060"),
-  ("\u{feff}", "U+FEFF"),
 ]
+
+const stray_mark = "this line has a byte order mark, U+FEFF, after its start; "
+  + "if files were joined, a newline may be missing before it"
 
 const invisibles_and_joiners: List<Text> = invisibles.map(it => it.0) + ["\u{200c}", "\u{200d}"]
 
@@ -391,10 +396,9 @@ test "an invisible character is refused among names, ignored in a comment and ke
       if not typed.is_boundary(at) { continue }
 
       pasted = typed[..at] + invisible + typed[at..]
-      is_skipped = at == 0 and code == "U+FEFF"
-      if not is_skipped and at <= (names_end else typed.size) {
+      if at <= (names_end else typed.size) {
         expect errors_in(pasted).map(error => error.contains(code)) == [true]
-      } else if is_skipped or line.text.is_empty() {
+      } else if line.text.is_empty() {
         expect parse(pasted) == parse(typed)
       } else {
         text = pasted.cut(':').1 else panic("a colon")
@@ -406,22 +410,58 @@ test "an invisible character is refused among names, ignored in a comment and ke
   }
 }
 
+test "a byte order mark is skipped at the start of a line, and refused anywhere else" (
+  keyword: typist.Keyword,
+  seed: u64,
+) {
+  var rng = random.new(seed)
+  typed = any_line(keyword, edit rng).typed(edit rng)
+  expect parse("\u{feff}{typed}") == parse(typed)
+  for at in 1..=typed.size {
+    if not typed.is_boundary(at) { continue }
+
+    pasted = typed[..at] + "\u{feff}" + typed[at..]
+    expect errors_in(pasted).map(error => error.ends_with(stray_mark)) == [true]
+  }
+}
+
+// All but the first make a line that's wrong in another way too.
+const starts_and_ends: List<(Text, Text)> = [
+  ("c a", ""),
+  ("x a", ""),
+  ("s -a", ""),
+  ("d a", ""),
+  ("j a", ": x"),
+  ("o a", " #1"),
+]
+
 test "the error gives the first invisible character, whatever else is wrong with the line" {
   (first, code) = each(invisibles)
   (second, _) = each(invisibles)
-  (start, end) =
-    each(("c a", ""), ("x a", ""), ("s -a", ""), ("d a", ""), ("j a", ": x"), ("o a", " #1"))
+  (start, end) = each(starts_and_ends)
   [error] = errors_in("{start}{first} b{second}{end}") else panic("one error")
   expect error.contains(code) and error.count("U+") == 1
 }
 
+test "a byte order mark hides no other character that can't be seen, and none hides it" {
+  (other, code) = each(invisibles + [("\r", "U+000D")])
+  (first, second) = each((other, "\u{feff}"), ("\u{feff}", other))
+  (start, end) = each(starts_and_ends)
+  [error] = errors_in("{start}{first} b{second}c{end}") else panic("one error")
+  expect error.contains(code) and error.ends_with("; also, {stray_mark}") and error.count("U+") == 2
+}
+
 test "an invisible character straight after a # gets its code and both cures" {
-  line = "o a #\u{feff} clay"
+  cures = `isn't a name or a comment; close up the name, as in "flue#2", or put a space after the #`
+  line = "o a #\u{200b} clay"
   expect errors_in(line) == [
-    "1: can't read \"{line}\": a keyword or a name has an invisible character, U+FEFF; "
-      + "type the line again; also, \"#\u{feff}\" isn't a name or a comment; "
-      + `close up the name, as in "flue#2", or put a space after the #`,
+    "1: can't read \"{line}\": a keyword or a name has an invisible character, U+200B; "
+      + "type the line again; also, \"#\u{200b}\" {cures}",
   ]
+
+  marked = "o a #\u{feff} clay"
+  expect errors_in(marked)
+    == ["1: can't read \"{marked}\": \"#\u{feff}\" {cures}; also, {stray_mark}"]
 }
 
 test "only one byte order mark is skipped, and only at the very start of a line" {
@@ -464,7 +504,7 @@ test "any other character can be in a name, and any but a joiner can be a whole 
   others = List
     .filled_by(0x10000, at => at + plane * 0x10000)
     .filter_map(code => Char.of(u32(code)))
-    .filter(char => not char.is_unsafe_to_print() and not char.is_space())
+    .filter(char => not char.is_unsafe_to_print() and not char.is_space() and char != '\u{feff}')
     .map(char => "{char}")
   name = "x"
     + others
