@@ -336,6 +336,52 @@ test "every short word after a sign is read exactly when the notation allows it 
   }
 }
 
+// A line's measure has a _ where its decimal point goes.
+const lines_with_a_point: List<Text> = [
+  "s a =4_50",
+  "s a b,=0_5: brick",
+  "c a @0-1_50",
+  "c a @0_5-2 ^1-2",
+  "c a @0-1 ^1-1_05",
+  "d a @1_50: crack",
+  "d a\u{a0}^1_5-2:crack",
+  "d a @0.5-12_9: 2 cracks",
+]
+
+test "no other character that's typed for a point lets a line be read with another number" {
+  line = each(lines_with_a_point)
+  expect errors_in(line.replace("_", ".")).is_empty()
+
+  for slip in List.filled_by(0x3100, code => code).filter_map(code => Char.of(u32(code))) {
+    // These can make another good measure, which nobody could tell from the one that was meant.
+    if slip is '.' | '-' | '0'..='9' { continue }
+
+    expect not errors_in(line.replace("_", "{slip}")).is_empty()
+  }
+}
+
+const good_measures: List<Text> = ["=4", "=0.5", "@1", "^0", "@0-1", "^1-2.5"]
+
+test "a colon gets the error about a point just when it's between a measure and a digit" {
+  start = each("s a", "c a", "d a", "d a: x", "c a #", "c a @0-1 #")
+  measure = each(good_measures + ["2", "@", "=4m", "@1-"])
+  pieces: List<Text> = ["", " ", ",", "\t", "\u{a0}"]
+  for left in pieces {
+    for right in pieces {
+      for text in ["0", "9: x", "x", ".5", "٥", " 5", "\t5", ":5", ""] {
+        is_slip = start.size == 3
+          and not left.is_empty()
+          and good_measures.has(measure)
+          and right.is_empty()
+          and text is "0" | "9: x"
+        errors = errors_in("{start}{left}{measure}{right}:{text}")
+        expect errors.any(it => it.ends_with("write a point, or put a space after the colon"))
+          == is_slip
+      }
+    }
+  }
+}
+
 test "only a # that stands alone can hide any of a line that has names" {
   start = each("o a", "s a", "j a > b", "c a", "d a")
   for rest in all_texts([" ", "\u{3000}", "#", "2", ":", ","], 5) {
