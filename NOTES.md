@@ -35,7 +35,10 @@
 - The error for a line that can't be read quotes it, with `�` for whatever isn't safe to print.
 - Such a line gets one error. Text that isn't safe to print comes first. Next come an invisible
   character and a word such as `#2`, which are both given if the line has both. A byte order mark
-  after the line's start is always given, after any of those. Then come the rest.
+  after the line's start is always given, after any of those. Then comes a colon that's typed for a
+  point, and then the rest.
+- That colon's error is given on any kind of line, but not for a colon in a comment, or after a word
+  that isn't a sign and numbers, such as `=4m`.
 - A line gets one error for each section that its measures don't fit, which gives the first such
   measure. A name that's undeclared, or is an outlet's, gets only the error for that. A name that's
   declared twice has the length of its first declaration.

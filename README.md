@@ -62,6 +62,9 @@ first number is the smaller. A point or a stretch needs its section to have a le
 stay within it. Any other word there that begins with `=`, `@` or `^` is refused, as is a name after
 a measure. Inside names and texts those signs are ordinary, so `d rise: crack @2` has no position.
 
+A line's first colon can't have a measure straight before it and a digit 0 to 9 straight after, as
+in `@1:50`. Write `@1.50` for 1.5 m, or `@1: 50 mm gap` for a text that starts with a number.
+
 A section's stretches from all cam lines are pooled, ends included. If they cover all of it, it's
 inspected, and if only some, it's partly inspected. A defect in a partly inspected section needs a
 point or a stretch that's wholly within what the camera saw.

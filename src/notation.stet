@@ -122,14 +122,15 @@ fn Notes.declare(edit self, kind: Kind, names: [Name], length: Length?, descript
   }
 }
 
-// Splits a line, unless it isn't what it looks like. The error then gives each such fault.
+// Splits a line at its colon and trims both sides, unless it isn't what it looks like.
 fn head_and_text(bytes: [u8]) -> (Text, Text) {
   var faults = List<Text>()
-  (head, text) = split_line(printable_text(bytes)) catch BadLine { message } {
+  line = printable_text(bytes) catch BadLine { message } {
     faults.push(message)
-    ("", "")
+    ""
   }
 
+  (head, text) = split_line(line)
   faults += misleading_words(head)
 
   // The next file's first line would be lost in a comment or a text, so those are searched too.
@@ -141,7 +142,8 @@ fn head_and_text(bytes: [u8]) -> (Text, Text) {
   }
 
   if not faults.is_empty() { fail BadLine { message: faults.join("; also, ") } }
-  (head, text)
+  refuse_colon_for_point(head, text)
+  (unicode.trim(head), unicode.trim(text))
 }
 
 // Control characters could redraw the diagram on a terminal, or hide a note inside a comment, so
@@ -192,10 +194,26 @@ fn misleading_words(head: Str) -> List<Text> {
   faults
 }
 
+// "@1:50" would be read as 1 m and the text "50". Both sides still have their spaces here.
+fn refuse_colon_for_point(head: Str, text: Str) {
+  if text.get(0)?.is_digit() != true or head.bytes.last()?.is_digit() != true { return }
+
+  spaced = head.replace(",", " ")
+  word = unicode.words(spaced).last() else panic("the head ends with a digit")
+
+  // This takes in "=0" and "@1-1" too, which are only wrong because the colon cut them short.
+  if is_measure(word) and word[1..].split('-').all(it => measures.parse_metres(it) is not none) {
+    fail BadLine {
+      message: "\"{word}\" runs into a colon and a digit; "
+        + "write a point, or put a space after the colon",
+    }
+  }
+}
+
 // Returns what's before and after the colon, without any comment.
-fn split_line(line: Str) -> (Text, Text) {
+fn split_line(line: Str) -> (Str, Str) {
   (before_colon, after_colon) = line[..comment_start(line) else line.size].cut(':')
-  (unicode.trim(before_colon), unicode.trim(after_colon else ""))
+  (before_colon, after_colon else "")
 }
 
 // A # starts a comment only before the colon, so that "d stack: brick #3 is loose" keeps all of its
