@@ -543,6 +543,55 @@ test "in feet, nothing that the camera missed looks inspected" with scenarios {
   })
 }
 
+test "in feet, a defect at the edge of what the camera saw stays at that edge" with scenarios {
+  input = """
+    o pot
+    s a =7
+    j a > pot
+    c a @0-3.8 @5-7
+    d a @3.8: nest
+    d a @3-3.79: tar
+    d a @5-6: crack
+    d a @1: chip
+
+    """
+  stdout = """
+    ▲ OUTLET pot
+    │
+    ▒ a  PARTLY INSPECTED, 23 ft
+    ▒      ✗ DEFECT 16.5-19.7 ft up       crack
+    ░      NOT INSPECTED 12.4-16.5 ft up
+    ▒      ✗ DEFECT 12.4 ft up            nest
+    ▒      ✗ DEFECT 9.8-12.4 ft up        tar
+    ▒      ✗ DEFECT 3.3 ft up             chip
+    1 section, 1 PARTLY INSPECTED, 4 defects recorded
+    19 ft seen of 23 ft measured
+
+    """
+  with_tool(() => {
+    expect run_command("--feet", input: input) == CommandResult { stdout }
+  })
+}
+
+test "in feet, a defect between stretches that overlap keeps its nearest tenth" with scenarios {
+  input = "o pot\ns a =4\nj a > pot\nc a @0-1 @1.99-2 @3-4\nd a @2: crack\nd a @1.99: chip\n"
+  stdout = """
+    ▲ OUTLET pot
+    │
+    ▒ a  PARTLY INSPECTED, 13.1 ft
+    ░      NOT INSPECTED 6.5-9.9 ft up
+    ▒      ✗ DEFECT 6.6 ft up           crack
+    ▒      ✗ DEFECT 6.5 ft up           chip
+    ░      NOT INSPECTED 3.2-6.6 ft up
+    1 section, 1 PARTLY INSPECTED, 2 defects recorded
+    6.6 ft seen of 13.1 ft measured
+
+    """
+  with_tool(() => {
+    expect run_command("--feet", input: input) == CommandResult { stdout }
+  })
+}
+
 test "--feet gives the same errors, in metres" with scenarios {
   (input, error) = each(
     ("o pot\ns rise =4.5\nj rise > pot\nc rise @0-1.2 ^0-0.8\nd rise @2: crack\n", "1.2-3.7 m up"),
