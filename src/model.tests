@@ -308,9 +308,30 @@ fn place_in_feet(place: Str, is_missed: Bool, top: F64) -> Text {
   if is_missed and low > real_low { low -= 0.1 }
   if is_missed and high < real_high and high < top { high += 0.1 }
 
-  var ends = [low, high].map(end => end.to_fixed(1).without_trailing_zeros())
-  ends.dedup()
-  ends.join("-")
+  place_text([low, high])
+}
+
+fn place_text(ends: [F64]) -> Text {
+  var numbers = ends.map(end => end.to_fixed(1).without_trailing_zeros())
+  numbers.dedup()
+  numbers.join("-")
+}
+
+// The ends of a section's next missed stretch, in labels that lead away from one of its defects.
+fn next_missed(labels: [Text]) -> List<F64>? {
+  label = try labels.first_where(it => not it.starts_with("✗"))
+  if label.ends_with(" up") { ends_in(label) } else { none }
+}
+
+// Moves a defect's ends out of the printed stretches around it, unless those overlap.
+fn kept_in_view(labels: [Text], at: Size) -> Text {
+  if not labels[at].starts_with("✗ DEFECT ") { return labels[at] }
+
+  lowest = next_missed(labels[at..]).map(ends => ends[0]) else 0.0
+  highest = next_missed(labels[..at].reversed()).map(ends => ends[1]) else F64.infinity()
+  if lowest > highest { return labels[at] }
+
+  "✗ DEFECT {place_text(ends_in(labels[at]).reversed().map(end => end.clamp(lowest, highest)))} ft up"
 }
 
 // Converts each distance in a label or in the last line. `top` is kept from a section's own label.
@@ -342,10 +363,9 @@ fn columns_of(line: Str) -> (Text, Text, Text) {
 // The diagram in feet is the one in metres, line for line, with only its distances converted.
 fn expect_same_in_feet(in_metres: Str, in_feet: Str) {
   var top = 0.0
-  expected = in_metres.lines().map(line => {
-    (drawn, label, text) = columns_of(line)
-    (drawn, converted(label, edit top), text)
-  })
+  var expected = in_metres.lines().map(line => columns_of(line))
+  labels = expected.map(columns => converted(columns.1, edit top))
+  for at in 0..labels.size { expected[at].1 = kept_in_view(labels, at) }
 
   expect in_feet.lines().map(line => columns_of(line)) == expected
 }
@@ -564,6 +584,32 @@ test "measured houses agree with the model, wherever a defect is put" (seed: u64
 
     expect_agreement(changed, seed)
     if changed.objection(house.defects.size) is none { house = changed }
+  }
+}
+
+// A tenth of a foot is about 3 cm, so these put each end on either side of one, and close together.
+test "every way of seeing a section's top 8 cm agrees with the model, with every defect there" {
+  bottom = each(0, 31, 98)
+  for choice in 0..1 << 8 {
+    var house = House { part_count: 3, joins: Set.of([(2, 0)]) }
+    house.lengths[2] = bottom + 8
+    if bottom > 0 { house.runs.push((2, Mark { low: 0, high: bottom })) }
+    for bit in 0..8 {
+      low = bottom + bit
+      if ((choice >> bit) & 1) == 1 { house.runs.push((2, Mark { low, high: low + 1 })) }
+    }
+
+    for low in bottom..=bottom + 8 {
+      for high in low..=bottom + 8 {
+        mark = Mark { low, high }
+        if not mark.halves().all(half => house.has_seen(2, half)) { continue }
+
+        house.defect_marks[house.defects.size] = mark
+        house.defects.push(2)
+      }
+    }
+
+    expect_agreement(house, u64(choice))
   }
 }
 
