@@ -1,12 +1,5 @@
 # Notes
 
-## Open question
-
-- May `--feet` round a missed stretch to the nearest tenth? The ticket asks for that of every
-  distance, but it can break rule 10, which the ticket doesn't name. A missed 1.2-3.7 m would print
-  as `3.9-12.1 ft`, which stops at 3.688 m, so the last centimetre would look inspected. Rule 10 is
-  kept until the owner says otherwise: that stretch prints as `3.9-12.2 ft`.
-
 ## Rules that must always hold
 
 1. A defect is never accepted in a section that the camera didn't go through, or at a spot that it
@@ -26,6 +19,8 @@
     section and each centimetre once, however my runs overlap.
 11. Without `--feet`, every diagram and every error prints as it did before there was that option.
 12. `--feet` accepts and refuses just the same notes, with the same errors, which stay in metres.
+13. In feet, a defect never prints inside a missed stretch, except where the two around it overlap,
+    and is always less than a tenth from its true place.
 
 ## Other rules that a user would notice
 
@@ -70,8 +65,7 @@
   other defects and its missed stretches follow from the top down: by upper end, then lower end,
   then as typed.
 - In feet, a missed stretch's lower end is rounded down and its upper end up, though never past the
-  section's printed length. So it can overlap its neighbor, or a defect that was seen at its edge.
-  It prints as a point only if it's wholly above that printed length.
+  section's printed length. It prints as a point only if it's wholly above that printed length.
 - In feet, a length of 0.01 m prints as `0 ft`. The totals are each the nearest tenth, so the two
   can be equal though a little was missed. The section's rows and the line above still say so.
 - A section may lead to several outlets. It's drawn under each, and marked as splitting.

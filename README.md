@@ -101,9 +101,15 @@ Everything is worked out in metres, including the totals and the order of the ro
 printed is converted. A foot is exactly 0.3048 m, and a number is the nearest tenth of one. A
 stretch whose ends come to the same number prints as a point.
 
-The exception is a `NOT INSPECTED` stretch, which is rounded outward, so that nothing that the
-camera missed looks inspected. Above, 3.7 m is 12.14 ft, and prints as 12.2. Such a stretch never
-runs past its section's printed length.
+The exceptions keep the rounding from misleading anyone:
+
+- A `NOT INSPECTED` stretch is rounded outward, so that nothing that the camera missed looks
+  inspected. Above, 3.7 m is 12.14 ft, and prints as 12.2. Such a stretch never runs past its
+  section's printed length.
+- An end of a defect that would print inside one of those stretches prints at its edge instead, so a
+  defect at 3.7 m would be at 12.2 too. There's one limit. If the camera saw under a tenth of a foot
+  between two missed stretches, they can overlap as printed, and leave no number between them. A
+  defect there keeps its nearest tenths, and so can print inside them.
 
 ## An example
 
@@ -202,8 +208,8 @@ Proved, of the drawing (src/reading.stet says how a diagram is read):
   and their defects. They say "all inspected" only if all were.
 - The line of distances adds up the lengths of the sections that are drawn, and counts each
   centimetre that was seen of them once, however the runs overlap.
-- Each length, defect's position and total distance is exact in metres, and the nearest tenth in
-  feet.
+- Each length and total distance is exact in metres, and the nearest tenth in feet.
+- Each end of a defect is rounded as "Feet" says.
 
 Those proofs go as far as the text in each column. The library's `unicode.format_table` then pads
 the columns. That it changes nothing else is only tested, on every character that notes may have.
@@ -231,7 +237,7 @@ These are only tested:
   joiners and invisible characters is refused.
 - That a name with U+00AD, U+200B or U+2060 gets an error, as does a line with U+FEFF after its
   start. Each name is also checked for all four at run time, as it's stored.
-- That it never crashes or hangs. Indexes, the ranges of measures, and four assumptions that end in
+- That it never crashes or hangs. Indexes, the ranges of measures, and five assumptions that end in
   a `panic`, are checked at run time.
 
 The tests type generated notes with chains, lists, commas, comments and mixed case, and check that

@@ -1,6 +1,6 @@
 // Works out how much of one section the camera saw. Everything is measured from the section's
 // bottom, and centimetre n is the one that runs from n to n + 1.
-import ./measures { Length, Span, Stretch }
+import ./measures { Gaps, Length, Span, Stretch }
 
 part proofs/coverage
 
@@ -86,4 +86,22 @@ pub fn Coverage.first_in_the_way(self, span: Span) -> Stretch? {
   }
 
   if stretch.low < span.high or stretch.low == 0 { stretch } else { none }
+}
+
+pub fn Coverage.gaps_around(self, span: Span) -> Gaps {
+  claim result == neighbors(self, span)
+
+  Gaps {
+    beneath: @missed[..@missed.partition_point(stretch => stretch.high <= span.low)].last(),
+    over: @missed.get(@missed.partition_point(stretch => stretch.low < span.high)),
+    length: @length,
+  }
+}
+
+pub spec fn neighbors(pooled: Coverage, span: Span) -> Gaps {
+  Gaps {
+    beneath: pooled.missed.last_where(stretch => stretch.high <= span.low),
+    over: pooled.missed.first_where(stretch => stretch.low >= span.high),
+    length: pooled.length,
+  }
 }

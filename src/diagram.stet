@@ -1,8 +1,9 @@
 // Draws a survey from each outlet down, as it stands in the building.
 import graph
 import unicode
+import ./coverage { Coverage, neighbors }
 import ./measures {
-  Length, Span, Stretch, Unit, ends_text, missed_from, missed_to, nearest, number_text,
+  Length, Span, Stretch, Unit, defect_end, ends_text, missed_from, missed_to, nearest, number_text,
 }
 import ./plan { Plan }
 import ./routes
@@ -246,7 +247,10 @@ fn Layout.section_cells(self, at: Size, margin: Str) -> List<List<Text>> {
     lines.push([wall, "  ↑ SPLITS", "into {@plan.names(@exits[at]).join(", ")}"])
   }
 
-  for finding in @findings[at] { lines.push(finding.cells(margin, wall, @unit)) }
+  for finding in @findings[at] {
+    lines.push(finding.cells(part.coverage, margin, wall, @unit))
+  }
+
   prove if part.is_traversed and part.coverage is some(pooled) {
     every stretch in pooled.missed { @findings[at].has(:missed(stretch, pooled.length)) }
   }
@@ -254,16 +258,15 @@ fn Layout.section_cells(self, at: Size, margin: Str) -> List<List<Text>> {
   lines
 }
 
-fn Finding.cells(self, margin: Str, wall: Str, unit: Unit) -> List<Text> {
-  claim result == finding_line(self, margin, wall, unit)
+fn Finding.cells(self, pooled: Coverage?, margin: Str, wall: Str, unit: Unit) -> List<Text> {
+  claim result == finding_line(self, pooled, margin, wall, unit)
 
   match self {
     :defect(none, description) => [wall, "  ✗ DEFECT", description]
-    :defect(some(span), description) => [
-      wall,
-      "  ✗ DEFECT {unit.span(span)} {unit.symbol} up",
-      description,
-    ]
+    :defect(some(span), description) => {
+      gaps = pooled?.gaps_around(span) else panic("a position needs its section to have a length")
+      [wall, "  ✗ DEFECT {unit.defect_span(span, gaps)} {unit.symbol} up", description]
+    }
     :missed(stretch, length) => [
       "{margin}░",
       "  NOT INSPECTED {unit.missed_stretch(stretch, length)} {unit.symbol} up",

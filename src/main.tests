@@ -529,7 +529,7 @@ test "in feet, nothing that the camera missed looks inspected" with scenarios {
     ▲ OUTLET pot
     │
     ▒ rise  PARTLY INSPECTED, 14.8 ft
-    ▒         ✗ DEFECT 12.1 ft up           nest
+    ▒         ✗ DEFECT 12.2 ft up           nest
     ░         NOT INSPECTED 3.9-12.2 ft up
     ▒ low   PARTLY INSPECTED, 12.1 ft
     ░         NOT INSPECTED 6.5-12.1 ft up

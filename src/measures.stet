@@ -10,6 +10,10 @@ pub data Span { low: Centimetres, high: Centimetres } where low <= high
 
 pub type Stretch = Span where it.low < it.high
 
+// The missed stretches that are next beneath a defect and next over it, in a section of this
+// length.
+pub data Gaps { beneath: Stretch?, over: Stretch?, length: Length }
+
 pub type End = bottom | top
 
 // A point or a stretch as it was typed, measured from one end of a section.
@@ -76,21 +80,33 @@ pub fn Unit.number(self, centimetres: Int) -> Text {
   write_number(@hundredths(centimetres, :half_even))
 }
 
-// Writes "1.2" or "1.2-3.7", with each end as the nearest number.
-pub fn Unit.span(self, span: Span) -> Text {
-  claim result == ends_text(nearest(self, span.low), nearest(self, span.high))
-
-  write_ends(@hundredths(span.low, :half_even), @hundredths(span.high, :half_even))
-}
-
 // Writes a stretch that the camera missed. Its ends are rounded outward, since the nearest numbers
 // could leave some of it looking inspected. But it stops where its section is said to end.
 pub fn Unit.missed_stretch(self, stretch: Stretch, length: Length) -> Text {
   require stretch.high <= length
   claim result == ends_text(missed_from(self, stretch), missed_to(self, stretch, length))
 
-  high = min(@hundredths(stretch.high, :ceiling), @hundredths(length, :half_even))
-  write_ends(@hundredths(stretch.low, :floor), high)
+  write_ends(@missed_bottom(stretch), @missed_top(stretch, length))
+}
+
+fn Unit.missed_bottom(self, stretch: Stretch) -> Int { @hundredths(stretch.low, :floor) }
+
+fn Unit.missed_top(self, stretch: Stretch, length: Length) -> Int {
+  min(@hundredths(stretch.high, :ceiling), @hundredths(length, :half_even))
+}
+
+// Writes "1.2" or "1.2-3.7". Each end is the nearest number that's between the gaps as they're
+// printed, or just the nearest if they overlap.
+pub fn Unit.defect_span(self, span: Span, gaps: Gaps) -> Text {
+  require if gaps.beneath is some(it) { it.high <= gaps.length }
+  claim result == ends_text(defect_end(self, span.low, gaps), defect_end(self, span.high, gaps))
+
+  low = @hundredths(span.low, :half_even)
+  high = @hundredths(span.high, :half_even)
+  lowest = gaps.beneath.map(it => @missed_top(it, gaps.length)) else 0
+  highest = gaps.over.map(it => @missed_bottom(it)) else Int.max_value()
+  if lowest > highest { return write_ends(low, high) }
+  write_ends(low.clamp(lowest, highest), high.clamp(lowest, highest))
 }
 
 pub fn in_metres(centimetres: Int) -> Text {
@@ -103,7 +119,7 @@ pub fn in_metres(centimetres: Int) -> Text {
 pub fn Span.in_metres(self) -> Text {
   claim result == ends_text(@low, @high)
 
-  Unit.metres.span(self)
+  write_ends(@low, @high)
 }
 
 // The number that's printed for a distance, in hundredths of the unit.
@@ -119,6 +135,22 @@ pub spec fn missed_from(unit: Unit, stretch: Stretch) -> Int {
 pub spec fn missed_to(unit: Unit, stretch: Stretch, length: Int) -> Int {
   if unit == :metres { return stretch.high }
   min((stretch.high * 1000 + 3047) / 3048 * 10, nearest(unit, length))
+}
+
+// The number that's printed for one end of a defect.
+pub spec fn defect_end(unit: Unit, centimetres: Int, gaps: Gaps) -> Int {
+  number = nearest(unit, centimetres)
+  if gaps.beneath is some(lower)
+      and gaps.over is some(upper)
+      and missed_from(unit, upper) < missed_to(unit, lower, gaps.length) {
+    return number
+  }
+
+  if gaps.beneath is some(lower) and number < missed_to(unit, lower, gaps.length) {
+    return missed_to(unit, lower, gaps.length)
+  }
+
+  if gaps.over is some(upper) { min(number, missed_from(unit, upper)) } else { number }
 }
 
 // How far above a distance a printed number is, in ten thousandths of a centimetre.

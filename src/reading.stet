@@ -90,19 +90,29 @@ spec fn section_lines(
   exits = exits_from(draft.joins, at).map(to => draft.parts.get(to)?.name.text else "")
   [[wall + " " + part.name.text, label + length, part.description]]
     + (if exits.size > 1 { [[wall, "  ↑ SPLITS", "into " + exits.join(", ")]] } else { [] })
-    + findings.map(finding => finding_line(finding, margin, wall, unit))
+    + findings.map(finding => finding_line(finding, part.coverage, margin, wall, unit))
 }
 
-spec fn finding_line(finding: Finding, margin: [u8], wall: [u8], unit: Unit) -> [[u8]] {
+spec fn finding_line(
+  finding: Finding,
+  pooled: Coverage?,
+  margin: [u8],
+  wall: [u8],
+  unit: Unit,
+) -> [[u8]] {
   match finding {
     :defect(none, description) => [wall, "  ✗ DEFECT", description]
-    :defect(some(span), description) => [
-      wall,
-      "  ✗ DEFECT " + position_text(nearest(unit, span.low), nearest(unit, span.high), unit),
-      description,
-    ]
+    :defect(some(span), description) => [wall, defect_label(span, pooled, unit), description]
     :missed(stretch, length) => missed_line(stretch, length, margin, unit)
   }
+}
+
+// Only a section with a length can have a defect with a position.
+spec fn defect_label(span: Span, pooled: Coverage?, unit: Unit) -> [u8] {
+  measured = pooled else return ""
+  gaps = neighbors(measured, span)
+  "  ✗ DEFECT "
+    + position_text(defect_end(unit, span.low, gaps), defect_end(unit, span.high, gaps), unit)
 }
 
 spec fn missed_line(stretch: Stretch, length: Int, margin: [u8], unit: Unit) -> [[u8]] {
