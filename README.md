@@ -209,7 +209,9 @@ Proved, of the drawing (src/reading.stet says how a diagram is read):
 - The line of distances adds up the lengths of the sections that are drawn, and counts each
   centimetre that was seen of them once, however the runs overlap.
 - Each length and total distance is exact in metres, and the nearest tenth in feet.
-- Each end of a defect is rounded as "Feet" says.
+- Each end of a defect is exact in metres. In feet it's rounded as "Feet" says, and is less than a
+  tenth from its true place. No part of a defect prints inside a "NOT INSPECTED" stretch of its
+  section, unless one beneath it and one over it overlap as printed.
 
 Those proofs go as far as the text in each column. The library's `unicode.format_table` then pads
 the columns. That it changes nothing else is only tested, on every character that notes may have.

@@ -3,7 +3,8 @@ import graph
 import unicode
 import ./coverage { Coverage, neighbors }
 import ./measures {
-  Length, Span, Stretch, Unit, defect_end, ends_text, missed_from, missed_to, nearest, number_text,
+  Length, Span, Stretch, Unit, defect_end, ends_text, excess, missed_from, missed_to, nearest,
+  number_text,
 }
 import ./plan { Plan }
 import ./routes

@@ -154,7 +154,7 @@ pub spec fn defect_end(unit: Unit, centimetres: Int, gaps: Gaps) -> Int {
 }
 
 // How far above a distance a printed number is, in ten thousandths of a centimetre.
-spec fn excess(unit: Unit, hundredths: Int, centimetres: Int) -> Int {
+pub spec fn excess(unit: Unit, hundredths: Int, centimetres: Int) -> Int {
   hundredths * (if unit == :feet { 3048 } else { 10_000 }) - centimetres * 10_000
 }
 

@@ -253,6 +253,43 @@ spec fn part_above(rows: [Row], outlet: Int, column: Int) -> Int? {
   if column <= row.depth { part_above(earlier, outlet, column) } else { none }
 }
 
+// Nobody is shown a defect where the diagram says that nobody looked, or far from where it is.
+pub proof fn defect_is_drawn_in_view(survey: Survey, defect: plan.Defect, unit: Unit) {
+  require survey.plan.defects.has(defect)
+
+  spec measured = survey.plan.parts.get(defect.section)?.coverage
+  claim if defect.span is some(span) and measured is some(pooled) {
+    is_drawn_in_view(span, pooled, unit)
+  }
+
+  if defect.span is some(span) and measured is some(pooled) {
+    seen_span_is_drawn_in_view(span, pooled, unit)
+  }
+}
+
+spec fn is_drawn_in_view(span: Span, pooled: Coverage, unit: Unit) -> Bool {
+  low = defect_end(unit, span.low, neighbors(pooled, span))
+  high = defect_end(unit, span.high, neighbors(pooled, span))
+  is_clear = every stretch in pooled.missed {
+    high <= missed_from(unit, stretch) or missed_to(unit, stretch, pooled.length) <= low
+  }
+
+  // Each end is exact in metres, and less than a tenth out in feet.
+  limit = if unit == :feet { 30_480 } else { 1 }
+  low <= high
+    and -limit < excess(unit, low, span.low) < limit
+    and -limit < excess(unit, high, span.high) < limit
+    and (is_clear or (unit == :feet and is_between_overlapping(span, pooled)))
+}
+
+spec fn is_between_overlapping(span: Span, pooled: Coverage) -> Bool {
+  any lower in pooled.missed {
+    lower.high <= span.low and any upper in pooled.missed {
+      span.high <= upper.low and missed_from(:feet, upper) < missed_to(:feet, lower, pooled.length)
+    }
+  }
+}
+
 // No section is left out of the drawing: some outlet's diagram has to have it.
 pub proof fn every_section_is_drawn(survey: Survey, section: Size) {
   require survey.plan.parts.get(section) is some(part) and part.kind == :section

@@ -59,3 +59,28 @@ proof fn defects_are_counted(listed: [Finding], draft: Plan, at: Int) {
   typed = findings_in(draft, at)
   prove is_permutation(listed, typed)
 }
+
+// Every missed stretch is beneath a span that was seen or over it, and rounding keeps their order.
+// So a defect that's clear of the next one on each side is clear of them all.
+proof fn seen_span_is_drawn_in_view(span: Span, pooled: Coverage, unit: Unit) {
+  require pooled.has_seen_all(span)
+  claim is_drawn_in_view(span, pooled, unit)
+
+  prove span.high <= pooled.length by {
+    prove pooled.has_seen(span.high - 1) or pooled.has_seen(span.high)
+  }
+
+  prove every stretch in pooled.missed { stretch.high <= span.low or span.high <= stretch.low } by {
+    prove not pooled.has_seen(max(stretch.low, span.low)) or stretch.high <= span.low
+  }
+
+  spec gaps = neighbors(pooled, span)
+  prove every stretch in pooled.missed {
+    if stretch.high <= span.low {
+      gaps.beneath is some(lower)
+        and missed_to(unit, stretch, pooled.length) <= missed_to(unit, lower, pooled.length)
+    } else {
+      gaps.over is some(upper) and missed_from(unit, upper) <= missed_from(unit, stretch)
+    }
+  }
+}
