@@ -592,6 +592,49 @@ test "in feet, a defect between stretches that overlap keeps its nearest tenth" 
   })
 }
 
+test "in feet, the totals differ if any of what was measured was missed" with scenarios {
+  input = """
+    o pot
+    s a =3.06
+    j a > pot
+    c a @0-2 @2.02-3.06
+    o whole
+    s b =3.06
+    s c
+    j c > b > whole
+    c b
+    o tiny
+    s d =0.01
+    j d > tiny
+
+    """
+  stdout = """
+    ▲ OUTLET pot
+    │
+    ▒ a  PARTLY INSPECTED, 10 ft
+    ░      NOT INSPECTED 6.5-6.7 ft up
+    1 section, 1 PARTLY INSPECTED, 0 defects recorded
+    9.9 ft seen of 10 ft measured
+
+    ▲ OUTLET whole
+    │
+    █ b  inspected, 10 ft
+    ░ c  NOT INSPECTED
+    2 sections, 1 NOT INSPECTED, 0 defects recorded
+    10 ft seen of 10 ft measured, 1 section not measured
+
+    ▲ OUTLET tiny
+    │
+    ░ d  NOT INSPECTED, 0 ft
+    1 section, 1 NOT INSPECTED, 0 defects recorded
+    0 ft seen of 0 ft measured
+
+    """
+  with_tool(() => {
+    expect run_command("--feet", input: input) == CommandResult { stdout }
+  })
+}
+
 test "--feet gives the same errors, in metres" with scenarios {
   (input, error) = each(
     ("o pot\ns rise =4.5\nj rise > pot\nc rise @0-1.2 ^0-0.8\nd rise @2: crack\n", "1.2-3.7 m up"),
