@@ -4,7 +4,7 @@ import unicode
 import ./coverage { Coverage, neighbors }
 import ./measures {
   Length, Span, Stretch, Unit, defect_end, ends_text, excess, missed_from, missed_to, nearest,
-  number_text,
+  number_text, seen_total,
 }
 import ./plan { Plan }
 import ./routes

@@ -153,6 +153,9 @@ pub spec fn defect_end(unit: Unit, centimetres: Int, gaps: Gaps) -> Int {
   if gaps.over is some(upper) { min(number, missed_from(unit, upper)) } else { number }
 }
 
+// The number that's printed for how much was seen, of all that was measured.
+pub spec fn seen_total(unit: Unit, seen: Int, _measured: Int) -> Int { nearest(unit, seen) }
+
 // How far above a distance a printed number is, in ten thousandths of a centimetre.
 pub spec fn excess(unit: Unit, hundredths: Int, centimetres: Int) -> Int {
   hundredths * (if unit == :feet { 3048 } else { 10_000 }) - centimetres * 10_000

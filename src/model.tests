@@ -346,6 +346,14 @@ fn converted(label: Str, edit top: F64) -> Text {
     words[at] = "ft"
   }
 
+  // Totals that differ in metres have to differ in feet too, unless the first can't be any less.
+  if label.words().list()[..] is [seen, "m", "seen", "of", measured, ..]
+      and seen != measured
+      and words[0] == words[4]
+      and words[0] != "0" {
+    words[0] = place_text([to_tenth(feet(seen)) - 0.1])
+  }
+
   words.join(" ")
 }
 
@@ -589,7 +597,7 @@ test "measured houses agree with the model, wherever a defect is put" (seed: u64
 
 // A tenth of a foot is about 3 cm, so these put each end on either side of one, and close together.
 test "every way of seeing a section's top 8 cm agrees with the model, with every defect there" {
-  bottom = each(0, 31, 98)
+  bottom = each(0, 31, 32, 98)
   for choice in 0..1 << 8 {
     var house = House { part_count: 3, joins: Set.of([(2, 0)]) }
     house.lengths[2] = bottom + 8

@@ -86,7 +86,7 @@ spec fn section_lines(
     "NOT INSPECTED"
   }
 
-  length = if part.coverage is some(it) { ", " + distance_text(it.length, unit) } else { "" }
+  length = if part.coverage is some(it) { ", " + distance_text(nearest(unit, it.length), unit) } else { "" }
   exits = exits_from(draft.joins, at).map(to => draft.parts.get(to)?.name.text else "")
   [[wall + " " + part.name.text, label + length, part.description]]
     + (if exits.size > 1 { [[wall, "  ↑ SPLITS", "into " + exits.join(", ")]] } else { [] })
@@ -120,8 +120,8 @@ spec fn missed_line(stretch: Stretch, length: Int, margin: [u8], unit: Unit) -> 
   [margin + "░", "  NOT INSPECTED " + position]
 }
 
-spec fn distance_text(centimetres: Int, unit: Unit) -> [u8] {
-  number_text(nearest(unit, centimetres)) + if unit == :feet { " ft" } else { " m" }
+spec fn distance_text(hundredths: Int, unit: Unit) -> [u8] {
+  number_text(hundredths) + if unit == :feet { " ft" } else { " m" }
 }
 
 // The ends are in hundredths of the unit.
@@ -199,9 +199,11 @@ spec fn distances_line(draft: Plan, sections: [Size], unit: Unit) -> [u8] {
   unmeasured = sections.count(at => draft.parts.get(at)?.coverage is none)
   if unmeasured == sections.size { return "" }
 
-  distance_text(sections.sum(at => centimetres_seen(draft, at)), unit)
+  seen = sections.sum(at => centimetres_seen(draft, at))
+  measured = sections.sum(at => centimetres_measured(draft, at))
+  distance_text(seen_total(unit, seen, measured), unit)
     + " seen of "
-    + distance_text(sections.sum(at => centimetres_measured(draft, at)), unit)
+    + distance_text(nearest(unit, measured), unit)
     + " measured"
     + (if unmeasured == 0 { "" } else { ", " + decimal_with_commas(unmeasured) })
     + (if unmeasured == 1 { " section not measured" } else { "" })
@@ -288,6 +290,22 @@ spec fn is_between_overlapping(span: Span, pooled: Coverage) -> Bool {
       span.high <= upper.low and missed_from(:feet, upper) < missed_to(:feet, lower, pooled.length)
     }
   }
+}
+
+// The totals never say that all that was measured was seen when it wasn't, or the other way round.
+pub proof fn totals_show_a_miss(draft: Plan, sections: [Size], unit: Unit) {
+  spec seen = sections.sum(at => centimetres_seen(draft, at))
+  spec measured = sections.sum(at => centimetres_measured(draft, at))
+  spec first = seen_total(unit, seen, measured)
+  spec second = nearest(unit, measured)
+  claim (first == second) == (sections.all(at => is_wholly_seen(draft, at)) or second == 0)
+  claim 0 <= first <= second
+  claim if unit == :metres { first == seen }
+}
+
+spec fn is_wholly_seen(draft: Plan, at: Int) -> Bool {
+  pooled = draft.parts.get(at)?.coverage else return true
+  every centimetre in 0..pooled.length { pooled.has_seen(centimetre) }
 }
 
 // No section is left out of the drawing: some outlet's diagram has to have it.
