@@ -21,6 +21,7 @@
 12. `--feet` accepts and refuses just the same notes, with the same errors, which stay in metres.
 13. In feet, a defect never prints inside a missed stretch, except where the two around it overlap,
     and is always less than a tenth from its true place.
+14. An outlet's two totals print the same only if all its measured length was seen, or both are 0.
 
 ## Other rules that a user would notice
 
@@ -66,8 +67,7 @@
   then as typed.
 - In feet, a missed stretch's lower end is rounded down and its upper end up, though never past the
   section's printed length. It prints as a point only if it's wholly above that printed length.
-- In feet, a length of 0.01 m prints as `0 ft`. The totals are each the nearest tenth, so the two
-  can be equal though a little was missed. The section's rows and the line above still say so.
+- In feet, a length of 0.01 m prints as `0 ft`.
 - A section may lead to several outlets. It's drawn under each, and marked as splitting.
 - A section that splits counts in the totals of each outlet that it leads to, as do those below it.
   So do their metres.

@@ -110,6 +110,8 @@ The exceptions keep the rounding from misleading anyone:
   defect at 3.7 m would be at 12.2 too. There's one limit. If the camera saw under a tenth of a foot
   between two missed stretches, they can overlap as printed, and leave no number between them. A
   defect there keeps its nearest tenths, and so can print inside them.
+- If some of an outlet's measured length was missed, and its two totals would print the same, the
+  first is a tenth less, as in `9.9 ft seen of 10 ft measured`. It never goes below 0.
 
 ## An example
 
@@ -208,7 +210,10 @@ Proved, of the drawing (src/reading.stet says how a diagram is read):
   and their defects. They say "all inspected" only if all were.
 - The line of distances adds up the lengths of the sections that are drawn, and counts each
   centimetre that was seen of them once, however the runs overlap.
-- Each length and total distance is exact in metres, and the nearest tenth in feet.
+- Each length and total distance is exact in metres. In feet it's the nearest tenth, except that the
+  distance seen can be a tenth less, as "Feet" says.
+- An outlet's two distances are the same number exactly when all of its measured length was seen, or
+  both are 0.
 - Each end of a defect is exact in metres. In feet it's rounded as "Feet" says, and is less than a
   tenth from its true place. No part of a defect prints inside a "NOT INSPECTED" stretch of its
   section, unless one beneath it and one over it overlap as printed.

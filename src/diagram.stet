@@ -311,8 +311,10 @@ fn Layout.tally_distances(self, sections: [Size]) -> Text {
 
   measured = sections.sum(at => Int(@plan.parts[at].coverage?.length else 0))
   seen = sections.sum(at => @plan.parts[at].coverage?.centimetres_seen() else 0)
-  var line =
-    "{@unit.number(seen)} {@unit.symbol} seen of {@unit.number(measured)} {@unit.symbol} measured"
+  prove measured == sections.sum(at => centimetres_measured(@plan, at))
+  prove seen == sections.sum(at => centimetres_seen(@plan, at))
+  var line = "{@unit.seen_number(seen, measured)} {@unit.symbol} seen"
+    + " of {@unit.number(measured)} {@unit.symbol} measured"
   if unmeasured > 0 {
     line += ", {unmeasured.with_noun("section", "sections")} not measured"
   }

@@ -80,6 +80,16 @@ pub fn Unit.number(self, centimetres: Int) -> Text {
   write_number(@hundredths(centimetres, :half_even))
 }
 
+// Writes how much was seen. That's the nearest number, or a tenth less if it would hide a miss.
+pub fn Unit.seen_number(self, seen: Int, measured: Int) -> Text {
+  require seen >= 0 and measured >= 0
+  claim result == number_text(seen_total(self, seen, measured))
+
+  number = @hundredths(seen, :half_even)
+  hides_a_miss = seen < measured and number == @hundredths(measured, :half_even)
+  write_number(if hides_a_miss and number > 0 { number - 10 } else { number })
+}
+
 // Writes a stretch that the camera missed. Its ends are rounded outward, since the nearest numbers
 // could leave some of it looking inspected. But it stops where its section is said to end.
 pub fn Unit.missed_stretch(self, stretch: Stretch, length: Length) -> Text {
@@ -154,7 +164,10 @@ pub spec fn defect_end(unit: Unit, centimetres: Int, gaps: Gaps) -> Int {
 }
 
 // The number that's printed for how much was seen, of all that was measured.
-pub spec fn seen_total(unit: Unit, seen: Int, _measured: Int) -> Int { nearest(unit, seen) }
+pub spec fn seen_total(unit: Unit, seen: Int, measured: Int) -> Int {
+  number = nearest(unit, seen)
+  if seen < measured and number == nearest(unit, measured) { max(number - 10, 0) } else { number }
+}
 
 // How far above a distance a printed number is, in ten thousandths of a centimetre.
 pub spec fn excess(unit: Unit, hundredths: Int, centimetres: Int) -> Int {

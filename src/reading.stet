@@ -86,7 +86,12 @@ spec fn section_lines(
     "NOT INSPECTED"
   }
 
-  length = if part.coverage is some(it) { ", " + distance_text(nearest(unit, it.length), unit) } else { "" }
+  length = if part.coverage is some(it) {
+    ", " + distance_text(nearest(unit, it.length), unit)
+  } else {
+    ""
+  }
+
   exits = exits_from(draft.joins, at).map(to => draft.parts.get(to)?.name.text else "")
   [[wall + " " + part.name.text, label + length, part.description]]
     + (if exits.size > 1 { [[wall, "  ↑ SPLITS", "into " + exits.join(", ")]] } else { [] })
