@@ -351,6 +351,20 @@ test "any other colon starts a text, even beside a measure or a digit" with scen
   })
 }
 
+test "a name that a line has twice gets one error, spelled as it first is" with scenarios {
+  stderr = """
+    stdin:4: b isn't declared as a section or an outlet
+    stdin:4: pot is an outlet, and a cam line can only name sections
+    stdin:4: @0-9 doesn't fit, since a is only 4 m long
+    flue: 3 errors, so no diagram was drawn
+
+    """
+  with_tool(() => {
+    expect run_command("", input: "o pot\ns a =4\nj a > pot\nc a A b B pot POT @0-9\n")
+      == CommandResult { exit_code: 1, stderr }
+  })
+}
+
 test "--feet prints lengths, positions and totals in feet" with scenarios {
   input = """
     o pot

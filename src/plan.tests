@@ -63,3 +63,17 @@ test "a cam line gets one error for each section that its stretches don't fit" {
     `5: @0-1 doesn't fit, since c has no length; give it one on line 3, as in "s rise =4.5"`,
   ]
 }
+
+test "an error spells a name as its line first has it, whichever way the arrows point" {
+  (line, error) = each(
+    ("j X < a < x", "X isn't declared as a section or an outlet"),
+    ("j Maße < MASSE", "Maße isn't declared as a section or an outlet"),
+    ("j Pot < a < POT", "Pot is an outlet, so arrows can only point toward it"),
+    ("d POT pot: x", "POT is an outlet, and a defect can only be in a section"),
+    (
+      "d A a @1: x",
+      `@1 doesn't fit, since A has no length; give it one on line 2, as in "s rise =4.5"`,
+    ),
+  )
+  expect errors_in("o pot\ns a\n{line}") == ["3: {error}"]
+}
