@@ -38,6 +38,9 @@
 - A line gets one error for each section that its measures don't fit, which gives the first such
   measure. A name that's undeclared, or is an outlet's, gets only the error for that. A name that's
   declared twice has the length of its first declaration.
+- A name that a join, cam or defect line has more than once gets one such error there, spelled as
+  that line first has it. Each extra declaration still gets its own, as does each repeated defect
+  that the camera didn't see.
 - A stretch has to fit its section even if another cam line says that the camera saw all of it.
 - A defect that the camera didn't see, in a partly inspected section, gets the lowest missed stretch
   in its way, or with no position the lowest of all. One that it only touches isn't in the way.

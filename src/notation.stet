@@ -9,6 +9,7 @@ import ./measures { Centimetres, Length, Measure, Run, Span }
 import ./problems { BadNotes, Problem }
 
 // One mention of an outlet or a section. Two mentions mean the same thing if their keys are equal.
+// On one join, cam or defect line, those have the same text too, so they share their errors.
 pub data Name { text: VisibleText, key: Text, line: Int }
 
 pub type VisibleText = Text where not it.chars.any(char => is_invisible(char))
@@ -253,7 +254,10 @@ fn names_and_measures(text: Str, line: Int, keyword: Keyword) -> (List<Name>, Li
   spaced = text.replace(",", " ")
   words = unicode.words(spaced)
   name_count = words.find_where(word => is_measure(word)) else words.size
-  names = parse_names(words[..name_count], line)
+  var groups = [parse_names(words[..name_count], line)]
+  if keyword is :cam | :defect { spell_as_first(edit groups) }
+
+  names = replace(edit groups[0], [])
   if words[name_count..].first_where(word => not is_measure(word)) is some(word) {
     fail BadLine {
       message: "\"{word}\" comes after a measure; put the names first, and write a number as 1.5",
@@ -329,17 +333,34 @@ fn parse_names(words: [Str], line: Int) -> List<Name> {
   })
 }
 
+// Takes all of one line's names, in the order in which they were typed.
+fn spell_as_first(edit groups: [List<Name>]) {
+  // Most lines have a few different names, and comparing those is much quicker than making a map.
+  is_short = groups.sum(group => group.size) <= 8
+  if is_short and groups.all(group => group.all(name => times_named(name, groups) == 1)) { return }
+
+  var spellings = Map<Text, VisibleText>()
+  for edit group in groups {
+    for edit name in group { name.text = spellings.get_or_insert(name.key, name.text) }
+  }
+}
+
+fn times_named(name: Name, groups: [List<Name>]) -> Int {
+  groups.sum(group => group.count(it => it.key == name.key))
+}
+
 fn can_start_name(char: Char) -> Bool { unicode.is_letter(char) or unicode.is_digit(char) }
 
 // Reads a chain such as "kitchen parlour > stack > north", whose arrows follow the smoke.
 fn parse_joins(text: Str, line: Int) -> List<JoinNote> {
   directions = text.bytes.filter(byte => arrows.has(byte))
-  groups =
+  var groups =
     text.split_in(arrows).map(group => parse_names(unicode.words(group.replace(",", " ")), line))
   if directions.is_empty() or groups.any(group => group.is_empty()) {
     fail BadLine { message: "a join needs > or < between names, as in \"j hearth > stack\"" }
   }
 
+  spell_as_first(edit groups)
   var joins = List<JoinNote>()
   for at, direction in directions {
     (sources, targets) = if direction == '>' { (at, at + 1) } else { (at + 1, at) }

@@ -88,3 +88,11 @@ test "$(tail -n 1 out)" = '1,640.4 ft seen of 3,280.8 ft measured'
 
 write_stripes 1
 expect_refused '199,996 errors'
+
+# One line has each of its undeclared names in two spellings.
+awk -v count=$count 'BEGIN {
+  printf "o pot\nj pot"
+  for (i = 1; i <= count; i++) printf " < S%d < s%d", i, i
+}' > notes
+expect_refused '200,000 errors'
+test "$(grep -c '^notes:2: S[0-9]* isn.t declared' err)" = $count
