@@ -15,6 +15,8 @@ import ./survey { Survey }
 //   c stack                   says where the camera went
 //   d stack: crack at 2 m     records a defect, where the camera went
 //
+// A name is one word, so "s kitchen flue" declares two sections. Write "kitchen-flue" for one.
+//
 // Measures go after a line's names. They're in metres, from 0 to 999.99. @ measures up from the
 // section's bottom and ^ down from its top, and both need the section to have a length:
 //

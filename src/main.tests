@@ -676,6 +676,7 @@ test "the help gives the notation" with scenarios {
     help = run_command("--help").stdout
     expect help.contains("j hearth > stack > north")
     expect help.contains("s rise =4.5") and help.contains("c rise @0-1.2 ^0-0.8")
+    expect help.contains("A name is one word")
     expect help.contains(`"c flue #2" is refused`)
     expect help.contains("--feet") and help.contains("distances in feet")
   })
