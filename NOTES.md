@@ -13,11 +13,14 @@
 7. A word such as `#2` among my names never silently hides itself or the rest of its line.
 8. No accepted name holds U+00AD, U+200B or U+2060, and no accepted line holds U+FEFF, except as its
    first character.
-9. Notes that were accepted before, and that today's rules don't refuse, give the very same diagram.
-   The rules for measures refuse none of them.
+9. Notes that were accepted before, and that today's rules don't refuse, give the very same diagram,
+   except where rules 13 and 14 move a number in feet. The rules for measures refuse no notes that
+   were accepted before there were measures.
 10. Every centimetre that the camera missed is shown as not inspected. An outlet's totals count each
     section and each centimetre once, however my runs overlap.
-11. Without `--feet`, every diagram and every error prints as it did before there was that option.
+11. Without `--feet`, every diagram and every error prints as it did before there was that option,
+    except for a line with a stray byte order mark, a colon typed for a point, or a name in two
+    spellings.
 12. `--feet` accepts and refuses just the same notes, with the same errors, which stay in metres.
 13. In feet, a defect never prints inside a missed stretch, except where the two around it overlap,
     and is always less than a tenth from its true place.

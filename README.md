@@ -237,9 +237,12 @@ These are only tested:
 - The help, reading the command line, and exiting with 2 for a wrong one or an unreadable file.
 - That errors are printed, give the right lines, sections and missed stretches, and stay in
   proportion to the notes however many loops there are.
+- That a join, cam or defect line gets one error for each name that's undeclared, misused or
+  doesn't fit its measures, spelled as the line first has it.
 - That no section is drawn twice under one outlet, and so that its totals count each section once.
 - The order of the branches, and the gap after a side branch.
 - That notes with no measures give the very same diagram as they did before there were measures.
+- That a colon between a measure and a digit is refused.
 - That a word such as `#2` never hides part of a line, and that a defect with only spaces,
   joiners and invisible characters is refused.
 - That a name with U+00AD, U+200B or U+2060 gets an error, as does a line with U+FEFF after its
@@ -251,6 +254,6 @@ The tests type generated notes with chains, lists, commas, comments and mixed ca
 they're read as they were meant. They read whole diagrams and errors back, and compare them with a
 plain model, for every way of joining three sections and two outlets, and for larger generated
 surveys with their lines shuffled. For measures, the model looks at every half centimetre. It
-also converts each diagram to feet, line by line.
+also converts each diagram to feet, for every way of seeing 8 cm of a section too.
 test/large.sh runs the built program on surveys of 200,000 sections, and on one section with 200,000
 runs and as many defects.
