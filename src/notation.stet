@@ -197,13 +197,14 @@ fn misleading_words(head: Str) -> List<Text> {
 
 // "@1:50" would be read as 1 m and the text "50". Both sides still have their spaces here.
 fn refuse_colon_for_point(head: Str, text: Str) {
-  if text.get(0)?.is_digit() != true or head.bytes.last()?.is_digit() != true { return }
+  if text.get(0)?.is_digit() != true { return }
 
   spaced = head.replace(",", " ")
-  word = unicode.words(spaced).last() else panic("the head ends with a digit")
+  word = unicode.words(spaced).last() else return
+  if not head.ends_with(word) or not is_measure(word) { return }
 
   // This takes in "=0" and "@1-1" too, which are only wrong because the colon cut them short.
-  if is_measure(word) and word[1..].split('-').all(it => measures.parse_metres(it) is not none) {
+  if word[1..].split('-').all(it => measures.parse_metres(it) is not none) {
     fail BadLine {
       message: "\"{word}\" runs into a colon and a digit; "
         + "write a point, or put a space after the colon",
