@@ -360,6 +360,12 @@ test "no other character that's typed for a point lets a line be read with anoth
   }
 }
 
+test "a text that starts with a digit needs a space by its colon, even if the measure has its point" {
+  [error] = errors_in("Section p6 =1.05:1.5 m of old liner") else panic("one error")
+  expect error.ends_with("put a space after the colon")
+  expect parse("s p6 =1.05: 1.5 m of old liner").declarations[0].description == "1.5 m of old liner"
+}
+
 const good_measures: List<Text> = ["=4", "=0.5", "@1", "^0", "@0-1", "^1-2.5"]
 
 test "a colon gets the error about a point just when it's between a measure and a digit" {

@@ -116,7 +116,14 @@ pub fn Line.typed(self, edit rng: Rng) -> Text {
 
   for measure in @measures { typed += separator(edit rng) + measure }
   if not @text.is_empty() {
-    typed += padding(edit rng) + ":" + padding(edit rng) + @text
+    var colon = padding(edit rng) + ":" + padding(edit rng)
+
+    // A bare colon between a measure and a digit is refused, since it may be meant for a point.
+    if colon == ":" and not @measures.is_empty() and @text[0].is_digit() {
+      colon += space(edit rng)
+    }
+
+    typed += colon + @text
   } else if rng.chance(0.3) {
     typed += space(edit rng) + pick(edit rng, comments)
   }
