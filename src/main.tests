@@ -18,25 +18,34 @@ fn with_tool(scene: fn()) {
   scenarios.run(main, autostart: false, files: [("good", good_notes), ("bad", bad_notes)], scene)
 }
 
-test "notes come from a file or from standard input" with scenarios {
+pub fn expect_diagram(input: Str, stdout: Str, arguments: Str = "") {
   with_tool(() => {
-    expect run_command("good") == CommandResult { stdout: good_diagram }
-    expect run_command("", input: good_notes) == CommandResult { stdout: good_diagram }
-    expect run_command("-", input: good_notes) == CommandResult { stdout: good_diagram }
+    expect run_command(arguments, input: input) == CommandResult { stdout }
   })
+}
+
+// Each error is written from its line's number on, as in "4: b isn't declared".
+pub fn expect_refusal(input: Str, errors: [Text], arguments: Str = "", source: Str = "stdin") {
+  count = if errors.size == 1 { "1 error" } else { "{errors.size} errors" }
+  stderr =
+    errors.map(error => "{source}:{error}\n").join("") + "flue: {count}, so no diagram was drawn\n"
+  with_tool(() => {
+    expect run_command(arguments, input: input) == CommandResult { exit_code: 1, stderr }
+  })
+}
+
+test "notes come from a file or from standard input" with scenarios {
+  (arguments, input) = each(("good", ""), ("", good_notes), ("-", good_notes))
+  expect_diagram(input, good_diagram, arguments)
 }
 
 test "bad notes give errors with their lines, and no diagram" with scenarios {
   (arguments, source) = each(("bad", "bad"), ("", "stdin"), ("-", "stdin"))
-  stderr = """
-    {source}:6: lost leads to no outlet: no join leads on from lost
-    {source}:8: duct has a defect, but no cam line says that the camera went through it
-    flue: 2 errors, so no diagram was drawn
-
-    """
-  with_tool(() => {
-    expect run_command(arguments, input: bad_notes) == CommandResult { exit_code: 1, stderr }
-  })
+  errors: List<Text> = [
+    "6: lost leads to no outlet: no join leads on from lost",
+    "8: duct has a defect, but no cam line says that the camera went through it",
+  ]
+  expect_refusal(bad_notes, errors, arguments, source)
 }
 
 test "a numbered name that reads as a comment is refused, with both cures" with scenarios {
@@ -45,12 +54,9 @@ test "a numbered name that reads as a comment is refused, with both cures" with 
     ("o pot #1: clay\ns flue\nj flue > pot\nc flue\n", 1, "o pot #1: clay", "#1"),
     ("o pot\ns flue\nj flue > pot #rear\nc flue\n", 3, "j flue > pot #rear", "#rear"),
   )
-  stderr = "stdin:{number}: can't read \"{line}\": \"{word}\" isn't a name or a comment; "
-    + "close up the name, as in \"flue#2\", or put a space after the #\n"
-    + "flue: 1 error, so no diagram was drawn\n"
-  with_tool(() => {
-    expect run_command("", input: input) == CommandResult { exit_code: 1, stderr }
-  })
+  error = "{number}: can't read \"{line}\": \"{word}\" isn't a name or a comment; "
+    + "close up the name, as in \"flue#2\", or put a space after the #"
+  expect_refusal(input, [error])
 }
 
 test "a # can start a comment, or be in a name, a comment or a defect" with scenarios {
@@ -73,41 +79,25 @@ test "a # can start a comment, or be in a name, a comment or a defect" with scen
     2 sections, 1 NOT INSPECTED, 1 defect recorded
 
     """
-  with_tool(() => {
-    expect run_command("", input: input) == CommandResult { stdout }
-  })
+  expect_diagram(input, stdout)
 }
 
 test "a name with an invisible character is refused, with its code" with scenarios {
   has = "a keyword or a name has an invisible character"
-  twins = "o pot\ns flue flue\u{200b}\nj flue flue\u{200b} > pot\nc flue\n"
-  twins_errors = """
-    stdin:2: can't read "s flue flue\u{200b}": {has}, U+200B; type the line again
-    stdin:3: can't read "j flue flue\u{200b} > pot": {has}, U+200B; type the line again
-    flue: 2 errors, so no diagram was drawn
-
-    """
-  hyphen = "o pot\ns flue\nj flue > pot\nc fl\u{ad}ue\n"
-  hyphen_errors = """
-    stdin:4: can't read "c fl\u{ad}ue": {has}, U+00AD; type the line again
-    flue: 1 error, so no diagram was drawn
-
-    """
-  with_tool(() => {
-    expect run_command("", input: twins) == CommandResult { exit_code: 1, stderr: twins_errors }
-    expect run_command("", input: hyphen) == CommandResult { exit_code: 1, stderr: hyphen_errors }
-  })
+  expect_refusal("o pot\ns flue flue\u{200b}\nj flue flue\u{200b} > pot\nc flue\n", [
+    "2: can't read \"s flue flue\u{200b}\": {has}, U+200B; type the line again",
+    "3: can't read \"j flue flue\u{200b} > pot\": {has}, U+200B; type the line again",
+  ])
+  expect_refusal("o pot\ns flue\nj flue > pot\nc fl\u{ad}ue\n", [
+    "4: can't read \"c fl\u{ad}ue\": {has}, U+00AD; type the line again",
+  ])
 }
 
 test "a defect that would be drawn blank is refused" with scenarios {
   line = "d flue: \u{200b} \u{200d}"
-  stderr = "stdin:5: can't read \"{line}\": "
-    + "this line needs a colon and then the defect, as in \"d stack: crack at 2 m\"\n"
-    + "flue: 1 error, so no diagram was drawn\n"
-  with_tool(() => {
-    expect run_command("", input: "o pot\ns flue\nj flue > pot\nc flue\n{line}\n")
-      == CommandResult { exit_code: 1, stderr }
-  })
+  error = "5: can't read \"{line}\": "
+    + "this line needs a colon and then the defect, as in \"d stack: crack at 2 m\""
+  expect_refusal("o pot\ns flue\nj flue > pot\nc flue\n{line}\n", [error])
 }
 
 test "two pasted files can be joined end to end, and keep their texts" with scenarios {
@@ -121,21 +111,16 @@ test "two pasted files can be joined end to end, and keep their texts" with scen
     1 section, all inspected, 1 defect recorded
 
     """
-  with_tool(() => {
-    expect run_command("", input: first + second) == CommandResult { stdout }
-  })
+  expect_diagram(first + second, stdout)
 }
 
 test "a file that's joined to the end of a comment is refused, and not lost" with scenarios {
   first = "\u{feff}o pot\ns a\nj a > pot\nc a\n# end"
   second = "\u{feff}d a: crack\n"
-  stderr = "stdin:5: can't read \"# end\u{feff}d a: crack\": "
+  error = "5: can't read \"# end\u{feff}d a: crack\": "
     + "this line has a byte order mark, U+FEFF, after its start; "
-    + "if files were joined, a newline may be missing before it\n"
-    + "flue: 1 error, so no diagram was drawn\n"
-  with_tool(() => {
-    expect run_command("", input: first + second) == CommandResult { exit_code: 1, stderr }
-  })
+    + "if files were joined, a newline may be missing before it"
+  expect_refusal(first + second, [error])
 }
 
 test "a section that the camera saw some of is drawn as partly inspected" with scenarios {
@@ -159,9 +144,7 @@ test "a section that the camera saw some of is drawn as partly inspected" with s
     2 m seen of 4.5 m measured
 
     """
-  with_tool(() => {
-    expect run_command("", input: input) == CommandResult { stdout }
-  })
+  expect_diagram(input, stdout)
 }
 
 test "runs that cover a section between them make it inspected" with scenarios {
@@ -191,9 +174,7 @@ test "runs that cover a section between them make it inspected" with scenarios {
     4.5 m seen of 4.5 m measured
 
     """
-  with_tool(() => {
-    expect run_command("", input: input) == CommandResult { stdout }
-  })
+  expect_diagram(input, stdout)
 }
 
 test "each outlet adds up its own sections and metres" with scenarios {
@@ -253,9 +234,7 @@ test "each outlet adds up its own sections and metres" with scenarios {
     1 section, all inspected, 0 defects recorded
 
     """
-  with_tool(() => {
-    expect run_command("", input: input) == CommandResult { stdout }
-  })
+  expect_diagram(input, stdout)
 }
 
 test "a cam line with no stretch covers the whole section" with scenarios {
@@ -279,9 +258,7 @@ test "a cam line with no stretch covers the whole section" with scenarios {
     999.99 m seen of 1,000.5 m measured
 
     """
-  with_tool(() => {
-    expect run_command("", input: input) == CommandResult { stdout }
-  })
+  expect_diagram(input, stdout)
 }
 
 test "a defect beyond where the camera stopped, or a bad measure, is refused" with scenarios {
@@ -304,10 +281,7 @@ test "a defect beyond where the camera stopped, or a bad measure, is refused" wi
         + "put the names first, and write a number as 1.5",
     ),
   )
-  stderr = "stdin:{error}\nflue: 1 error, so no diagram was drawn\n"
-  with_tool(() => {
-    expect run_command("", input: input) == CommandResult { exit_code: 1, stderr }
-  })
+  expect_refusal(input, [error])
 }
 
 test "a colon that's typed for a point is refused, with both cures" with scenarios {
@@ -315,12 +289,9 @@ test "a colon that's typed for a point is refused, with both cures" with scenari
     ("o pot\ns a =4\nj a > pot\nc a @0-1\nd a @1:50: crack\n", 5, "d a @1:50: crack", "@1"),
     ("o pot\ns a =4:50\nj a > pot\nc a @0-4\n", 2, "s a =4:50", "=4"),
   )
-  stderr = "stdin:{number}: can't read \"{line}\": \"{measure}\" runs into a colon and a digit; "
-    + "write a point, or put a space after the colon\n"
-    + "flue: 1 error, so no diagram was drawn\n"
-  with_tool(() => {
-    expect run_command("", input: input) == CommandResult { exit_code: 1, stderr }
-  })
+  error = "{number}: can't read \"{line}\": \"{measure}\" runs into a colon and a digit; "
+    + "write a point, or put a space after the colon"
+  expect_refusal(input, [error])
 }
 
 test "any other colon starts a text, even beside a measure or a digit" with scenarios {
@@ -346,23 +317,15 @@ test "any other colon starts a text, even beside a measure or a digit" with scen
     4 m seen of 4 m measured, 1 section not measured
 
     """
-  with_tool(() => {
-    expect run_command("", input: input) == CommandResult { stdout }
-  })
+  expect_diagram(input, stdout)
 }
 
 test "a name that a line has twice gets one error, spelled as it first is" with scenarios {
-  stderr = """
-    stdin:4: b isn't declared as a section or an outlet
-    stdin:4: pot is an outlet, and a cam line can only name sections
-    stdin:4: @0-9 doesn't fit, since a is only 4 m long
-    flue: 3 errors, so no diagram was drawn
-
-    """
-  with_tool(() => {
-    expect run_command("", input: "o pot\ns a =4\nj a > pot\nc a A b B pot POT @0-9\n")
-      == CommandResult { exit_code: 1, stderr }
-  })
+  expect_refusal("o pot\ns a =4\nj a > pot\nc a A b B pot POT @0-9\n", [
+    "4: b isn't declared as a section or an outlet",
+    "4: pot is an outlet, and a cam line can only name sections",
+    "4: @0-9 doesn't fit, since a is only 4 m long",
+  ])
 }
 
 test "--feet prints lengths, positions and totals in feet" with scenarios {
@@ -385,9 +348,7 @@ test "--feet prints lengths, positions and totals in feet" with scenarios {
     14.8 ft seen of 14.8 ft measured
 
     """
-  with_tool(() => {
-    expect run_command("--feet", input: input) == CommandResult { stdout }
-  })
+  expect_diagram(input, stdout, arguments: "--feet")
 }
 
 test "--feet may come before or after the file's name" with scenarios {
@@ -437,9 +398,7 @@ test "totals are added up in metres, and then converted" with scenarios {
     9.8 ft seen of 9.8 ft measured, 1 section not measured
 
     """
-  with_tool(() => {
-    expect run_command("--feet -", input: input) == CommandResult { stdout }
-  })
+  expect_diagram(input, stdout, arguments: "--feet -")
 }
 
 test "in feet, rows keep their order, and a stretch can become a point" with scenarios {
@@ -468,9 +427,7 @@ test "in feet, rows keep their order, and a stretch can become a point" with sce
     25 ft seen of 25 ft measured
 
     """
-  with_tool(() => {
-    expect run_command("--feet", input: input) == CommandResult { stdout }
-  })
+  expect_diagram(input, stdout, arguments: "--feet")
 }
 
 test "feet have commas for thousands, under each outlet" with scenarios {
@@ -500,9 +457,7 @@ test "feet have commas for thousands, under each outlet" with scenarios {
     0 ft seen of 12.5 ft measured
 
     """
-  with_tool(() => {
-    expect run_command("--feet", input: input) == CommandResult { stdout }
-  })
+  expect_diagram(input, stdout, arguments: "--feet")
 }
 
 test "--feet leaves texts as they were typed" with scenarios {
@@ -523,9 +478,7 @@ test "--feet leaves texts as they were typed" with scenarios {
     2 sections, 1 NOT INSPECTED, 1 defect recorded
 
     """
-  with_tool(() => {
-    expect run_command("--feet", input: input) == CommandResult { stdout }
-  })
+  expect_diagram(input, stdout, arguments: "--feet")
 }
 
 test "in feet, nothing that the camera missed looks inspected" with scenarios {
@@ -552,9 +505,7 @@ test "in feet, nothing that the camera missed looks inspected" with scenarios {
     13.1 ft seen of 26.9 ft measured
 
     """
-  with_tool(() => {
-    expect run_command("--feet", input: input) == CommandResult { stdout }
-  })
+  expect_diagram(input, stdout, arguments: "--feet")
 }
 
 test "in feet, a defect at the edge of what the camera saw stays at that edge" with scenarios {
@@ -582,9 +533,7 @@ test "in feet, a defect at the edge of what the camera saw stays at that edge" w
     19 ft seen of 23 ft measured
 
     """
-  with_tool(() => {
-    expect run_command("--feet", input: input) == CommandResult { stdout }
-  })
+  expect_diagram(input, stdout, arguments: "--feet")
 }
 
 test "in feet, a defect between stretches that overlap keeps its nearest tenth" with scenarios {
@@ -601,9 +550,7 @@ test "in feet, a defect between stretches that overlap keeps its nearest tenth" 
     6.6 ft seen of 13.1 ft measured
 
     """
-  with_tool(() => {
-    expect run_command("--feet", input: input) == CommandResult { stdout }
-  })
+  expect_diagram(input, stdout, arguments: "--feet")
 }
 
 test "in feet, the totals differ if any of what was measured was missed" with scenarios {
@@ -644,9 +591,7 @@ test "in feet, the totals differ if any of what was measured was missed" with sc
     0 ft seen of 0 ft measured
 
     """
-  with_tool(() => {
-    expect run_command("--feet", input: input) == CommandResult { stdout }
-  })
+  expect_diagram(input, stdout, arguments: "--feet")
 }
 
 test "--feet gives the same errors, in metres" with scenarios {
