@@ -48,6 +48,108 @@ test "bad notes give errors with their lines, and no diagram" with scenarios {
   expect_refusal(bad_notes, errors, arguments, source)
 }
 
+test "a junction's branches are drawn by size, however its joins were typed" with scenarios {
+  input = """
+    Outlet pot: clay
+    SECTION stack small twin big b1 b2 mid m1
+    join pot < stack < big twin mid small
+    j b2 b1 > big
+    j M1 > MID > stack
+    cam stack big b2 twin
+    defect B2: nest
+
+    """
+  stdout = """
+    ▲ OUTLET pot: clay
+    │
+    █ stack     inspected
+    ├──┐
+    │  █ twin   inspected
+    │
+    ├──┐
+    │  ░ small  NOT INSPECTED
+    │
+    ├──┐
+    │  ░ mid    NOT INSPECTED
+    │  ░ m1     NOT INSPECTED
+    │
+    █ big       inspected
+    ├──┐
+    │  █ b2     inspected
+    │  █          ✗ DEFECT     nest
+    │
+    ░ b1        NOT INSPECTED
+    8 sections, 4 NOT INSPECTED, 1 defect recorded
+
+    """
+  expect_diagram(input, stdout)
+}
+
+test "a name is drawn as it was declared, and a repeated defect is drawn twice" with scenarios {
+  input = """
+    o spare: capped
+    o pot
+    s Maße 煙突
+    j 煙突 > MASSE > POT
+    c masse
+    d MASSE: crack
+    d maße: crack
+
+    """
+  stdout = """
+    ▲ OUTLET spare: capped
+    NOT INSPECTED: no section is joined to this outlet
+
+    ▲ OUTLET pot
+    │
+    █ Maße  inspected
+    █         ✗ DEFECT     crack
+    █         ✗ DEFECT     crack
+    ░ 煙突  NOT INSPECTED
+    2 sections, 1 NOT INSPECTED, 2 defects recorded
+
+    """
+  expect_diagram(input, stdout)
+}
+
+test "a flue that splits and comes together below its outlet is refused" with scenarios {
+  input = """
+    o pot
+    s hearth left right stack
+    j hearth > left > stack > pot
+    j hearth > right
+    j right > stack
+
+    """
+  error = "5: the joins on lines 3, 4, 5 form a loop: right > stack < left < hearth > right"
+  expect_refusal(input, [error])
+}
+
+test "a junction that's cut off is refused, beside a flue that's in order" with scenarios {
+  input = "o pot\ns stack\nj stack > pot\ns range stove\ns gather\nj range stove > gather\n"
+  expect_refusal(input, ["5: range, stove, gather lead to no outlet: no join leads on from gather"])
+}
+
+test "a section can't have an outlet's name, even in another case" with scenarios {
+  expect_refusal("o pot\ns stack\nj stack > pot\ns POT\n", ["4: POT is already declared on line 1"])
+}
+
+test "an invisible character, a #2 and a byte order mark are all named" with scenarios {
+  line = "d a\u{200b} #2 @1:50 \u{feff}crack"
+  error = "4: can't read \"{line}\": "
+    + "a keyword or a name has an invisible character, U+200B; type the line again; "
+    + "also, \"#2\" isn't a name or a comment; "
+    + "close up the name, as in \"flue#2\", or put a space after the #; "
+    + "also, this line has a byte order mark, U+FEFF, after its start; "
+    + "if files were joined, a newline may be missing before it"
+  expect_refusal("o pot\ns a =4\nj a > pot\n{line}\n", [error])
+}
+
+test "notes that are all comments are refused at line 1" with scenarios {
+  input = "# 14 Mill Lane\n\n# nothing typed yet\n"
+  expect_refusal(input, ["1: the notes declare no outlet and no section"])
+}
+
 test "a numbered name that reads as a comment is refused, with both cures" with scenarios {
   (input, number, line, word) = each(
     ("o pot\ns flue flue#2\nj flue#2 > flue > pot\nc flue #2\n", 4, "c flue #2", "#2"),
@@ -609,9 +711,10 @@ test "--feet gives the same errors, in metres" with scenarios {
 }
 
 test "a missing file or a wrong command line exits with 2" with scenarios {
+  name = each("x", "missing.flue")
   with_tool(() => {
-    expect run_command("x")
-      == CommandResult { exit_code: 2, stderr: "flue: \"x\": no such file or folder\n" }
+    expect run_command(name)
+      == CommandResult { exit_code: 2, stderr: "flue: \"{name}\": no such file or folder\n" }
     expect run_command("good bad") is CommandResult { exit_code: 2, stdout: "", .. }
   })
 }
