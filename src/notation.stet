@@ -12,7 +12,8 @@ import ./problems { BadNotes, Problem }
 // On one join, cam or defect line, those have the same text too, so they share their errors.
 pub data Name { text: VisibleText, key: Text, line: Int }
 
-pub type VisibleText = Text where not it.chars.any(char => is_invisible(char))
+pub type VisibleText = Text
+  where not it.chars.any(char => is_invisible(char) or char == byte_order_mark)
 
 pub type Kind = outlet | section
 
@@ -46,14 +47,15 @@ type BadLine { message: Text }
 
 const arrows = ascii_set("<>")
 const measure_signs = ascii_set("=@^")
-const byte_order_mark = "\u{feff}"
+const byte_order_mark = '\u{feff}'
+const byte_order_mark_text = "{byte_order_mark}"
 
 // Fails with a problem for each line that can't be read.
 pub fn parse(input: [u8]) -> Notes {
   var notes = Notes {}, problems = List<Problem>()
   for index, marked in input.split('\n').list() {
     // Any line may have been the first of a file, if several were joined end to end.
-    bytes = marked.strip_prefix(byte_order_mark) else marked
+    bytes = marked.strip_prefix(byte_order_mark_text) else marked
     line = index + 1
     notes.add_line(bytes.strip_suffix("\r") else bytes, line) catch BadLine { message } {
       problems.push(Problem { line, message: "can't read {quoted(bytes)}: {message}" })
@@ -70,8 +72,25 @@ fn quoted(bytes: [u8]) -> Text {
   "\"{printf.replace_control_chars(text)}\""
 }
 
+// A line gets one error, from the first of these steps that refuses it. A stray byte order mark is
+// always named, after any other fault that makes the line look like something that it isn't.
 fn Notes.add_line(edit self, bytes: [u8], line: Int) {
-  (head, text) = head_and_text(bytes)
+  printable = printable_text(bytes) catch BadLine { message } {
+    fail with_all([message] + stray_mark(bytes))
+  }
+
+  (head, text) = split_line(printable)
+  faults = misleading_words(head) + stray_mark(bytes)
+  if not faults.is_empty() { fail with_all(faults) }
+
+  refuse_colon_for_point(head, text)
+  @add_note(unicode.trim(head), unicode.trim(text), line)
+}
+
+fn with_all(faults: [Text]) -> BadLine { BadLine { message: faults.join("; also, ") } }
+
+// `head` is what comes before the line's colon, and `text` what comes after it.
+fn Notes.add_note(edit self, head: Str, text: Str, line: Int) {
   first_word = unicode.words(head).first() else {
     if text.is_empty() { return }
     fail BadLine { message: "this line needs a keyword and a name before its colon" }
@@ -123,30 +142,6 @@ fn Notes.declare(edit self, kind: Kind, names: [Name], length: Length?, descript
   }
 }
 
-// Splits a line at its colon and trims both sides, unless it isn't what it looks like.
-fn head_and_text(bytes: [u8]) -> (Text, Text) {
-  var faults = List<Text>()
-  line = printable_text(bytes) catch BadLine { message } {
-    faults.push(message)
-    ""
-  }
-
-  (head, text) = split_line(line)
-  faults += misleading_words(head)
-
-  // The next file's first line would be lost in a comment or a text, so those are searched too.
-  if bytes.contains(byte_order_mark) {
-    faults.push(
-      "this line has a byte order mark, U+FEFF, after its start; "
-        + "if files were joined, a newline may be missing before it"
-    )
-  }
-
-  if not faults.is_empty() { fail BadLine { message: faults.join("; also, ") } }
-  refuse_colon_for_point(head, text)
-  (unicode.trim(head), unicode.trim(text))
-}
-
 // Control characters could redraw the diagram on a terminal, or hide a note inside a comment, so
 // they're refused everywhere. A tab is just a space.
 fn printable_text(bytes: [u8]) -> Text {
@@ -163,8 +158,8 @@ fn printable_text(bytes: [u8]) -> Text {
 
 fn code_point(char: Char) -> Text { "U+{Int(char).hex(4).upper_ascii()}" }
 
-// A soft hyphen, a zero-width space, a word joiner and a byte order mark.
-fn is_invisible(char: Char) -> Bool { char is '\u{ad}' | '\u{200b}' | '\u{2060}' | '\u{feff}' }
+// A soft hyphen, a zero-width space and a word joiner.
+fn is_invisible(char: Char) -> Bool { char is '\u{ad}' | '\u{200b}' | '\u{2060}' }
 
 // These can't be seen either, but some scripts need them inside a name.
 fn is_joiner(char: Char) -> Bool { char is '\u{200c}' | '\u{200d}' }
@@ -174,13 +169,13 @@ fn looks_blank(text: Str) -> Bool {
 }
 
 // Says what's wrong with words that aren't what they look like. One word can have both faults, as
-// when a zero-width space follows a #. A byte order mark has a message of its own.
+// when a zero-width space follows a #.
 fn misleading_words(head: Str) -> List<Text> {
   // Most lines can have neither, and this is much quicker than looking at each character.
   if head.is_ascii() and not head.has('#') { return [] }
 
   var faults = List<Text>()
-  if head.chars.first_where(char => is_invisible(char) and char != '\u{feff}') is some(char) {
+  if head.chars.first_where(char => is_invisible(char)) is some(char) {
     code = code_point(char)
     faults.push("a keyword or a name has an invisible character, {code}; type the line again")
   }
@@ -193,6 +188,17 @@ fn misleading_words(head: Str) -> List<Text> {
   }
 
   faults
+}
+
+// Says what's wrong with a line that has a byte order mark. The next file's first line would be
+// lost in a comment or a text, so those are searched too.
+fn stray_mark(bytes: [u8]) -> List<Text> {
+  if not bytes.contains(byte_order_mark_text) { return [] }
+
+  [
+    "this line has a byte order mark, U+FEFF, after its start; "
+      + "if files were joined, a newline may be missing before it",
+  ]
 }
 
 // "@1:50" would be read as 1 m and the text "50". Both sides still have their spaces here.

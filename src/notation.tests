@@ -428,7 +428,7 @@ const invisibles: List<(Text, Text)> = [
   ("\u{2060}", "U+2060"),
 ]
 
-const stray_mark = "this line has a byte order mark, U+FEFF, after its start; "
+const mark_error = "this line has a byte order mark, U+FEFF, after its start; "
   + "if files were joined, a newline may be missing before it"
 
 const invisibles_and_joiners: List<Text> = invisibles.map(it => it.0) + ["\u{200c}", "\u{200d}"]
@@ -473,7 +473,7 @@ test "a byte order mark is skipped at the start of a line, and refused anywhere 
     if not typed.is_boundary(at) { continue }
 
     pasted = typed[..at] + "\u{feff}" + typed[at..]
-    expect errors_in(pasted).map(error => error.ends_with(stray_mark)) == [true]
+    expect errors_in(pasted).map(error => error.ends_with(mark_error)) == [true]
   }
 }
 
@@ -500,7 +500,7 @@ test "a byte order mark hides no other character that can't be seen, and none hi
   (first, second) = each((other, "\u{feff}"), ("\u{feff}", other))
   (start, end) = each(starts_and_ends)
   [error] = errors_in("{start}{first} b{second}c{end}") else panic("one error")
-  expect error.contains(code) and error.ends_with("; also, {stray_mark}") and error.count("U+") == 2
+  expect error.contains(code) and error.ends_with("; also, {mark_error}") and error.count("U+") == 2
 }
 
 test "an invisible character straight after a # gets its code and both cures" {
@@ -513,7 +513,7 @@ test "an invisible character straight after a # gets its code and both cures" {
 
   marked = "o a #\u{feff} clay"
   expect errors_in(marked)
-    == ["1: can't read \"{marked}\": \"#\u{feff}\" {cures}; also, {stray_mark}"]
+    == ["1: can't read \"{marked}\": \"#\u{feff}\" {cures}; also, {mark_error}"]
 }
 
 test "only one byte order mark is skipped, and only at the very start of a line" {
