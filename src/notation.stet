@@ -205,12 +205,9 @@ fn stray_mark(bytes: [u8]) -> List<Text> {
 fn refuse_colon_for_point(head: Str, text: Str) {
   if text.get(0)?.is_digit() != true { return }
 
-  spaced = head.replace(",", " ")
-  word = unicode.words(spaced).last() else return
-  if not head.ends_with(word) or not is_measure(word) { return }
-
   // This takes in "=0" and "@1-1" too, which are only wrong because the colon cut them short.
-  if word[1..].split('-').all(it => measures.parse_metres(it) is not none) {
+  word = listed_words(head).last() else return
+  if head.ends_with(word) and is_measure(word) and numbers_in(word) is not none {
     fail BadLine {
       message: "\"{word}\" runs into a colon and a digit; "
         + "write a point, or put a space after the colon",
@@ -258,8 +255,7 @@ fn names_and_measures(text: Str, line: Int, keyword: Keyword) -> (List<Name>, Li
     fail BadLine { message: "only a join line can have arrows, as in \"j hearth > stack\"" }
   }
 
-  spaced = text.replace(",", " ")
-  words = unicode.words(spaced)
+  words = listed_words(text)
   name_count = words.find_where(word => is_measure(word)) else words.size
   var groups = [parse_names(words[..name_count], line)]
   if keyword is :cam | :defect { spell_as_first(edit groups) }
@@ -278,6 +274,13 @@ fn names_and_measures(text: Str, line: Int, keyword: Keyword) -> (List<Name>, Li
   (names, words[name_count..].map(word => "{word}"))
 }
 
+// Spaces or commas separate names and measures.
+fn listed_words(text: Str) -> List<Str> {
+  var words = List<Str>()
+  for piece in text.split(',') { words += unicode.words(piece) }
+  words
+}
+
 fn is_measure(word: Str) -> Bool { measure_signs.has(word[0]) }
 
 fn parse_length(words: [Text]) -> Length? {
@@ -286,8 +289,8 @@ fn parse_length(words: [Text]) -> Length? {
     fail BadLine { message: "a section line's only measure is one length, as in \"s rise =4.5\"" }
   }
 
-  Length.of(parse_number(word[1..], word))
-    else fail BadLine { message: "a length has to be above zero" }
+  some([length]) = numbers_in(word) else fail bad_numbers(word)
+  Length.of(length) else fail BadLine { message: "a length has to be above zero" }
 }
 
 fn parse_defect_measure(words: [Text]) -> Measure? {
@@ -311,19 +314,27 @@ fn parse_measure(word: Str) -> Measure {
     fail BadLine { message: "only a section line can have a length" }
   }
 
-  (first, second) = word[1..].cut('-')
-  low = parse_number(first, word)
-  high = parse_number(second else first, word)
-  if second is not none and low >= high {
-    fail BadLine { message: "\"{word}\" isn't a stretch; its first number has to be the smaller" }
+  span = match numbers_in(word) {
+    some([point]) => Span { low: point, high: point }
+    some([low, high]) if low < high => Span { low, high }
+    some([_, _]) => fail BadLine {
+      message: "\"{word}\" isn't a stretch; its first number has to be the smaller",
+    }
+    else => fail bad_numbers(word)
   }
 
-  Measure { from: if word.starts_with("@") { :bottom } else { :top }, span: Span { low, high } }
+  Measure { from: if word.starts_with("@") { :bottom } else { :top }, span }
 }
 
-// `word` is the measure that the number is part of.
-fn parse_number(text: Str, word: Str) -> Centimetres {
-  measures.parse_metres(text) else fail BadLine {
+// Reads the numbers after a measure's sign, which have dashes between them.
+fn numbers_in(word: Str) -> List<Centimetres>? {
+  var numbers = List<Centimetres>()
+  for text in word[1..].split('-') { numbers.push(try measures.parse_metres(text)) }
+  numbers
+}
+
+fn bad_numbers(word: Str) -> BadLine {
+  BadLine {
     message: "\"{word}\" isn't a measure; a number of metres has one to three digits, "
       + "and then perhaps a point and one or two more",
   }
@@ -361,8 +372,7 @@ fn can_start_name(char: Char) -> Bool { unicode.is_letter(char) or unicode.is_di
 // Reads a chain such as "kitchen parlour > stack > north", whose arrows follow the smoke.
 fn parse_joins(text: Str, line: Int) -> List<JoinNote> {
   directions = text.bytes.filter(byte => arrows.has(byte))
-  var groups =
-    text.split_in(arrows).map(group => parse_names(unicode.words(group.replace(",", " ")), line))
+  var groups = text.split_in(arrows).map(group => parse_names(listed_words(group), line))
   if directions.is_empty() or groups.any(group => group.is_empty()) {
     fail BadLine { message: "a join needs > or < between names, as in \"j hearth > stack\"" }
   }
