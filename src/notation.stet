@@ -257,10 +257,9 @@ fn names_and_measures(text: Str, line: Int, keyword: Keyword) -> (List<Name>, Li
 
   words = listed_words(text)
   name_count = words.find_where(word => is_measure(word)) else words.size
-  var groups = [parse_names(words[..name_count], line)]
-  if keyword is :cam | :defect { spell_as_first(edit groups) }
+  var names = parse_names(words[..name_count], line)
+  if keyword is :cam | :defect { spell_as_first(edit names) }
 
-  names = replace(edit groups[0], [])
   if words[name_count..].first_where(word => not is_measure(word)) is some(word) {
     fail BadLine {
       message: "\"{word}\" comes after a measure; put the names first, and write a number as 1.5",
@@ -351,20 +350,14 @@ fn parse_names(words: [Str], line: Int) -> List<Name> {
   })
 }
 
-// Takes all of one line's names, in the order in which they were typed.
-fn spell_as_first(edit groups: [List<Name>]) {
+// Takes all of one line's names, in the order in which they were typed, and gives each the first
+// spelling that it has there. That's what lets plan find the errors that a line repeats.
+fn spell_as_first(edit names: [Name]) {
   // Most lines have a few different names, and comparing those is much quicker than making a map.
-  is_short = groups.sum(group => group.size) <= 8
-  if is_short and groups.all(group => group.all(name => times_named(name, groups) == 1)) { return }
+  if names.size <= 8 and names.all(name => names.count(it => it.key == name.key) == 1) { return }
 
   var spellings = Map<Text, VisibleText>()
-  for edit group in groups {
-    for edit name in group { name.text = spellings.get_or_insert(name.key, name.text) }
-  }
-}
-
-fn times_named(name: Name, groups: [List<Name>]) -> Int {
-  groups.sum(group => group.count(it => it.key == name.key))
+  for edit name in names { name.text = spellings.get_or_insert(name.key, name.text) }
 }
 
 fn can_start_name(char: Char) -> Bool { unicode.is_letter(char) or unicode.is_digit(char) }
@@ -372,12 +365,18 @@ fn can_start_name(char: Char) -> Bool { unicode.is_letter(char) or unicode.is_di
 // Reads a chain such as "kitchen parlour > stack > north", whose arrows follow the smoke.
 fn parse_joins(text: Str, line: Int) -> List<JoinNote> {
   directions = text.bytes.filter(byte => arrows.has(byte))
-  var groups = text.split_in(arrows).map(group => parse_names(listed_words(group), line))
+  var names = List<Name>(), starts: List<Size> = [0]
+  for group in text.split_in(arrows) {
+    names += parse_names(listed_words(group), line)
+    starts.push(names.size)
+  }
+
+  spell_as_first(edit names)
+  groups = List.filled_by(starts.size - 1, at => names[starts[at]..starts[at + 1]])
   if directions.is_empty() or groups.any(group => group.is_empty()) {
     fail BadLine { message: "a join needs > or < between names, as in \"j hearth > stack\"" }
   }
 
-  spell_as_first(edit groups)
   var joins = List<JoinNote>()
   for at, direction in directions {
     (sources, targets) = if direction == '>' { (at, at + 1) } else { (at + 1, at) }
