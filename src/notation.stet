@@ -250,12 +250,12 @@ fn parse_keyword(word: Str) -> Keyword {
 }
 
 // Returns a line's names, and the words of the measures that follow them.
-fn names_and_measures(text: Str, line: Int, keyword: Keyword) -> (List<Name>, List<Text>) {
+fn names_and_measures(text: Str, line: Int, keyword: Keyword) -> (List<Name>, List<Str>) {
   if text.find_in(arrows) is not none {
     fail BadLine { message: "only a join line can have arrows, as in \"j hearth > stack\"" }
   }
 
-  words = listed_words(text)
+  var words = listed_words(text)
   name_count = words.find_where(word => is_measure(word)) else words.size
   var names = parse_names(words[..name_count], line)
   if keyword is :cam | :defect { spell_as_first(edit names) }
@@ -270,19 +270,28 @@ fn names_and_measures(text: Str, line: Int, keyword: Keyword) -> (List<Name>, Li
     fail BadLine { message: "\"{keyword.name}\" needs a name after it" }
   }
 
-  (names, words[name_count..].map(word => "{word}"))
+  (names, words.split_off(name_count))
 }
 
 // Spaces or commas separate names and measures.
 fn listed_words(text: Str) -> List<Str> {
-  var words = List<Str>()
-  for piece in text.split(',') { words += unicode.words(piece) }
+  var words = List<Str>(), start = 0, end = 0
+  for char in text.chars {
+    if char == ',' or char.is_space() {
+      if start < end { words.push(text[start..end]) }
+      start = end + char.utf8_size()
+    }
+
+    end += char.utf8_size()
+  }
+
+  if start < end { words.push(text[start..]) }
   words
 }
 
 fn is_measure(word: Str) -> Bool { measure_signs.has(word[0]) }
 
-fn parse_length(words: [Text]) -> Length? {
+fn parse_length(words: [Str]) -> Length? {
   word = try words.first()
   if words.size > 1 or not word.starts_with("=") {
     fail BadLine { message: "a section line's only measure is one length, as in \"s rise =4.5\"" }
@@ -292,7 +301,7 @@ fn parse_length(words: [Text]) -> Length? {
   Length.of(length) else fail BadLine { message: "a length has to be above zero" }
 }
 
-fn parse_defect_measure(words: [Text]) -> Measure? {
+fn parse_defect_measure(words: [Str]) -> Measure? {
   word = try words.first()
   if words.size > 1 {
     fail BadLine { message: "a defect line takes only one point or stretch" }
