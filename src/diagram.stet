@@ -20,7 +20,7 @@ table Inspection   | wall: Str | label: Str {
 
 fn inspection(part: plan.Part) -> Inspection {
   if part.is_partly_inspected() { return :partly_inspected }
-  if part.is_traversed { :inspected } else { :not_inspected }
+  if part.is_entered { :inspected } else { :not_inspected }
 }
 
 // One line of a diagram. Its depth is the number of flues that run past it on the left.
@@ -86,7 +86,7 @@ fn Layout.new(draft: Plan, unit: Unit) -> Layout {
     }
 
     // A section that was wholly missed says so on its own line.
-    if part.is_traversed and part.coverage is some(pooled) {
+    if part.is_entered and part.coverage is some(pooled) {
       findings[at] += pooled.missed.map(stretch => Finding.missed(stretch, pooled.length))
     }
 
@@ -222,7 +222,7 @@ fn Layout.section_cells(self, at: Size, margin: Str) -> List<List<Text>> {
   claim result == section_lines(@plan, at, @findings[at], margin, @unit)
 
   // Each centimetre that the camera missed is in a NOT INSPECTED stretch, or a whole such section.
-  claim if @plan.parts[at].is_traversed and @plan.parts[at].coverage is some(pooled) {
+  claim if @plan.parts[at].is_entered and @plan.parts[at].coverage is some(pooled) {
     every centimetre in 0..pooled.length {
       pooled.has_seen(centimetre) or any stretch in pooled.missed {
         stretch.low <= centimetre < stretch.high
@@ -232,7 +232,7 @@ fn Layout.section_cells(self, at: Size, margin: Str) -> List<List<Text>> {
   }
 
   // No line of a section that the camera missed has the solid wall, or says that it was inspected.
-  claim if not @plan.parts[at].is_traversed {
+  claim if not @plan.parts[at].is_entered {
     every line in result {
       appears_at(line[0], "░", margin.size) and not appears_at(line[1], "inspected", 0)
     }
@@ -252,7 +252,7 @@ fn Layout.section_cells(self, at: Size, margin: Str) -> List<List<Text>> {
     lines.push(finding.cells(part.coverage, margin, wall, @unit))
   }
 
-  prove if part.is_traversed and part.coverage is some(pooled) {
+  prove if part.is_entered and part.coverage is some(pooled) {
     every stretch in pooled.missed { @findings[at].has(:missed(stretch, pooled.length)) }
   }
 
@@ -279,12 +279,12 @@ fn Layout.tally(self, sections: [Size]) -> Text {
   claim result == totals(@plan, sections)
 
   // Totals that cover a section that the camera missed, or missed some of, always warn of it.
-  claim if sections.any(at => not @plan.parts[at].is_traversed) { result.contains("NOT INSPECTED") }
+  claim if sections.any(at => not @plan.parts[at].is_entered) { result.contains("NOT INSPECTED") }
   claim if sections.any(at => not gaps_in(@plan, at).is_empty()) {
     result.contains("PARTLY INSPECTED")
   }
 
-  unseen = sections.count(at => not @plan.parts[at].is_traversed)
+  unseen = sections.count(at => not @plan.parts[at].is_entered)
   partly_seen = sections.count(at => @plan.parts[at].is_partly_inspected())
   defects = sections.sum(at => @findings[at].count(finding => finding is :defect(_, _)))
   prove partly_seen == sections.count(at => not gaps_in(@plan, at).is_empty())

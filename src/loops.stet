@@ -104,42 +104,37 @@ fn other_end(join: Join, part: Size) -> Size {
   if join.from == part { join.to } else { join.from }
 }
 
-// A run of joins, each of which leads on from the one before, whichever way its arrow points.
-data Stretch { start: Size, joins: List<Join> }
+// A series of joins, each of which leads on from the one before, whichever way its arrow points.
+data Chain { start: Size, joins: List<Join> }
 
 // Spells the loop out in the notation, as in "a > b < c < a", and lists the lines that it's on.
-fn describe_loop(draft: Plan, stretches: [Stretch]) -> Text {
-  joins = stretches.flat_map(stretch => stretch.joins)
+fn describe_loop(draft: Plan, chains: [Chain]) -> Text {
+  joins = chains.flat_map(chain => chain.joins)
   lines = Set.of(joins.map(join => join.line)).keys().sorted().map(line => "{line}")
   place = if lines.size == 1 { "this line" } else { "lines {lines.join(", ")}" }
-  verb = if stretches.size == 1 { "form" } else { "are part of" }
-  chain = stretches.map(stretch => spell_out(draft, stretch)).join(" … ")
-  "the joins on {place} {verb} a loop: {chain}"
+  verb = if chains.size == 1 { "form" } else { "are part of" }
+  spelled = chains.map(chain => spell_out(draft, chain)).join(" … ")
+  "the joins on {place} {verb} a loop: {spelled}"
 }
 
-fn spell_out(draft: Plan, stretch: Stretch) -> Text {
-  var part = stretch.start, chain = copy draft.parts[stretch.start].name.text
-  for join in stretch.joins {
+fn spell_out(draft: Plan, chain: Chain) -> Text {
+  var part = chain.start, spelled = copy draft.parts[chain.start].name.text
+  for join in chain.joins {
     arrow = if join.from == part { ">" } else { "<" }
     part = other_end(join, part)
-    chain += " {arrow} {draft.parts[part].name.text}"
+    spelled += " {arrow} {draft.parts[part].name.text}"
   }
 
-  chain
+  spelled
 }
 
 // Many loops can share one long flue, and listing all of it for each would take quadratic space.
 // A loop in a real building is shorter than this.
 const max_repeated_joins = 20
 
-// Climbs from both ends of the closing join until they meet, and returns the loop as one stretch.
+// Climbs from both ends of the closing join until they meet, and returns the loop as one chain.
 // If that would repeat too many of the joins that are already listed, it returns the two ends.
-fn trace_loop(
-  draft: Plan,
-  forest: [Place],
-  closing: Join,
-  edit listed: Set<Join>,
-) -> List<Stretch> {
+fn trace_loop(draft: Plan, forest: [Place], closing: Join, edit listed: Set<Join>) -> List<Chain> {
   var near = closing.to, far = closing.from, repeats = 0
   var near_joins: List<Join> = [closing], far_joins = List<Join>()
   while near != far and repeats < max_repeated_joins {
@@ -153,10 +148,10 @@ fn trace_loop(
 
   far_joins.reverse()
   if near == far {
-    return [Stretch { start: closing.from, joins: near_joins + far_joins }]
+    return [Chain { start: closing.from, joins: near_joins + far_joins }]
   }
 
-  [Stretch { start: closing.from, joins: near_joins }, Stretch { start: far, joins: far_joins }]
+  [Chain { start: closing.from, joins: near_joins }, Chain { start: far, joins: far_joins }]
 }
 
 fn climb(draft: Plan, forest: [Place], edit part: Size) -> Join {

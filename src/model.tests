@@ -14,7 +14,7 @@ data House {
   part_count: Int,
   joins: Set<(Int, Int)> = Set(),
   lengths: Map<Int, Int> = Map(),  // In centimetres.
-  traversed: Set<Int> = Set(),     // The sections on a cam line with no stretch.
+  wholly_seen: Set<Int> = Set(),   // The sections on a cam line with no stretch.
   runs: List<(Int, Mark)> = [],
   defects: List<Int> = [],
   defect_marks: Map<Int, Mark> = Map(),  // By the defect's place in the list.
@@ -40,11 +40,11 @@ fn Mark.typed(self, length: Int) -> Text {
 fn Mark.halves(self) -> List<Int> { List.filled_by(2 * (@high - @low) + 1, at => 2 * @low + at) }
 
 fn House.is_entered(self, section: Int) -> Bool {
-  @traversed.has(section) or @runs.any(run => run.0 == section)
+  @wholly_seen.has(section) or @runs.any(run => run.0 == section)
 }
 
 fn House.has_seen(self, section: Int, half: Int) -> Bool {
-  @traversed.has(section)
+  @wholly_seen.has(section)
     or @runs.any(((it, run)) => it == section and 2 * run.low <= half <= 2 * run.high)
 }
 
@@ -114,7 +114,7 @@ fn House.single_lines(self, edit rng: Rng) -> List<Line> {
     lines.push(if rng.chance(0.5) { line.mirrored() } else { line })
   }
 
-  for section in @traversed.keys() + @traversed.keys().filter(_ => rng.chance(0.2)) {
+  for section in @wholly_seen.keys() + @wholly_seen.keys().filter(_ => rng.chance(0.2)) {
     lines.push(Line { keyword: :cam, groups: [[section]] })
   }
 
@@ -393,19 +393,19 @@ fn joins_spelled_in(chain: Str) -> List<(Int, Int)> {
 }
 
 // The loop in the message has to be made of the house's joins. The message lists the line where
-// each was first typed, and is reported on the last of those. It may have one gap, but only once
+// each was first typed, and is reported on the last of those. It may skip one part, but only once
 // it has repeated 20 joins that were `shown` by earlier errors.
 fn expect_real_loop(house: House, page: Page, problem: Problem, edit shown: Set<(Int, Int)>) {
-  (place, some(chain)) = problem.message.cut(':') else panic("the loop comes after a colon")
-  stops = parts_named_in(chain)
-  stretches = chain.split_text("…").map(stretch => joins_spelled_in(stretch))
-  joins = stretches.flat_map(stretch => stretch)
+  (place, some(spelled)) = problem.message.cut(':') else panic("the loop comes after a colon")
+  stops = parts_named_in(spelled)
+  chains = spelled.split_text("…").map(chain => joins_spelled_in(chain))
+  joins = chains.flat_map(chain => chain)
   repeats = joins.count(join => shown.has(join))
   shown.extend(joins)
   if place.ends_with("form a loop") {
-    expect stretches.size == 1 and repeats <= 20
+    expect chains.size == 1 and repeats <= 20
   } else {
-    expect stretches.size == 2 and repeats == 20
+    expect chains.size == 2 and repeats == 20
   }
 
   expect stops.first() == stops.last() and Set.of(joins).size == joins.size
@@ -490,7 +490,7 @@ fn expect_agreement(house: House, seed: u64) {
 
 test "every way of joining three sections and two outlets agrees with the model" {
   for choice in 0..1 << 15 {
-    var house = House { part_count: 5, traversed: Set.of([2, 3]), defects: [3] }
+    var house = House { part_count: 5, wholly_seen: Set.of([2, 3]), defects: [3] }
     for bit in 0..15 {
       if ((choice >> bit) & 1) == 1 { house.joins.add((outlet_count + bit / 5, bit % 5)) }
     }
@@ -501,7 +501,7 @@ test "every way of joining three sections and two outlets agrees with the model"
 
 // The first two steps keep the notes good, and the others may spoil them.
 type Step =
-  | extend(onto: u8, is_traversed: Bool)
+  | extend(onto: u8, is_seen: Bool)
   | extend_and_find_defects(onto: u8, count: Few)
   | add_unjoined
   | add_join(from: u8, to: u8)
@@ -518,13 +518,13 @@ fn House.add_section(edit self, onto: u8) -> Int {
 fn House.apply(edit self, step: Step) {
   sections = @sections()
   match step {
-    :extend(onto, is_traversed) => {
+    :extend(onto, is_seen) => {
       section = @add_section(onto)
-      if is_traversed { @traversed.add(section) }
+      if is_seen { @wholly_seen.add(section) }
     }
     :extend_and_find_defects(onto, count) => {
       section = @add_section(onto)
-      @traversed.add(section)
+      @wholly_seen.add(section)
       @defects.grow_by(count, section)
     }
     :add_unjoined => @part_count += 1
@@ -569,7 +569,7 @@ test "measured houses agree with the model, wherever a defect is put" (seed: u64
   if rng.chance(0.5) and house.leading_to([1]).size == 1 { house.joins.add((2, 1)) }
 
   for section in house.sections() {
-    if rng.chance(0.2) { house.traversed.add(section) }
+    if rng.chance(0.2) { house.wholly_seen.add(section) }
     length = rng.choice([1, 2, 30, 105, 300, 370]) else panic("lengths")
     if rng.chance(0.2) { continue }
 

@@ -30,7 +30,7 @@ pub data DefectNote { section: Name, measure: Measure?, description: Text }
 pub data Notes {
   declarations: List<Declaration> = [],
   joins: List<JoinNote> = [],
-  traversals: List<CamNote> = [],
+  cams: List<CamNote> = [],
   defects: List<DefectNote> = [],
 }
 
@@ -118,7 +118,7 @@ fn Notes.add_note(edit self, head: Str, text: Str, line: Int) {
     :cam => {
       (names, words) = names_and_measures(rest, line, keyword)
       runs = words.map(word => parse_run(word))
-      for section in take names { @traversals.push(CamNote { section, runs }) }
+      for section in take names { @cams.push(CamNote { section, runs }) }
     }
     :defect => {
       if looks_blank(text) {

@@ -21,7 +21,7 @@ test "each kind of line is read, by its word or its letter, in either case" {
       Declaration { name: stack, kind: :section, length: none, description: "" },
     ],
     joins: [JoinNote { from: Name { ..stack, line: 3 }, to: Name { ..north, line: 3 } }],
-    traversals: [CamNote { section: Name { ..stack, line: 4 }, runs: [] }],
+    cams: [CamNote { section: Name { ..stack, line: 4 }, runs: [] }],
     defects: [
       DefectNote { section: Name { ..stack, line: 5 }, measure: none, description: "crack" },
     ],
@@ -59,7 +59,7 @@ test "a defect has a point or a stretch, from either end, and the signs are ordi
 
 test "each name on a cam line gets all of its stretches" {
   notes = parse("c a b @0-0.3, ^0-2.20 # @5-6\nc f@2")
-  expect notes.traversals.map(it => it.runs.map(run => "{run.from} {run.span.in_metres()}"))
+  expect notes.cams.map(it => it.runs.map(run => "{run.from} {run.span.in_metres()}"))
     == [["bottom 0-0.3", "top 0-2.2"], ["bottom 0-0.3", "top 0-2.2"], []]
 }
 
@@ -114,7 +114,7 @@ test "joins chain, branch and point either way" {
 }
 
 test "a name's key ignores case and how an accent was typed" {
-  [first, second] = parse("c CAF\u{c9} cafe\u{301}").traversals else panic("two names")
+  [first, second] = parse("c CAF\u{c9} cafe\u{301}").cams else panic("two names")
   expect first.section.key == second.section.key and first.section.text == "CAF\u{c9}"
 }
 
@@ -125,18 +125,18 @@ test "a name can start with a digit of any script" {
 
 test "a comment starts before the colon, and never cuts a defect short" {
   expect parse("# d a: crack\n\n  \n") == Notes {}
-  expect parse("c a # not b: too tight").traversals.map(it => it.section.text) == ["a"]
+  expect parse("c a # not b: too tight").cams.map(it => it.section.text) == ["a"]
   expect parse("d a: brick #3: gap > 5 mm").defects[0].description == "brick #3: gap > 5 mm"
 }
 
 test "a comment can start after any kind of space" {
   space = each("\u{a0}", "\u{3000}")
-  expect parse("{space}# c b\nc a{space}# not b: too tight").traversals.map(it => it.section.text)
+  expect parse("{space}# c b\nc a{space}# not b: too tight").cams.map(it => it.section.text)
     == ["a"]
 }
 
 test "a # inside a name is part of the name" {
-  expect parse("c flue#2 # 3").traversals.map(it => it.section.text) == ["flue#2"]
+  expect parse("c flue#2 # 3").cams.map(it => it.section.text) == ["flue#2"]
 }
 
 test "a file from another editor reads the same" {
@@ -214,7 +214,7 @@ fn facts_read(notes: Notes) -> List<Text> {
     it => "{it.name.line}: {it.kind.name} {it.name.key} {it.description}"
   )
     + notes.joins.map(it => "{it.from.line}: {it.from.key} > {it.to.key}")
-    + notes.traversals.map(it => "{it.section.line}: cam {it.section.key} ")
+    + notes.cams.map(it => "{it.section.line}: cam {it.section.key} ")
     + notes.defects.map(it => "{it.section.line}: defect {it.section.key} {it.description}")
   facts.sorted()
 }
@@ -562,7 +562,7 @@ test "any other character can be in a name, and any but a joiner can be a whole 
     + others
       .filter(it => not ":,<>".contains(it) and invisibles.all(((char, _)) => char != it))
       .join("")
-  expect parse("c {name}").traversals.map(it => it.section.text) == [name]
+  expect parse("c {name}").cams.map(it => it.section.text) == [name]
 
   defects = others.filter(it => not invisibles_and_joiners.has(it))
   expect parse(defects.map(it => "d a: {it}").join("\n")).defects.map(it => it.description)

@@ -12,12 +12,12 @@ pub data Part {
   name: Name,
   kind: Kind,
   description: Text,
-  is_traversed: Bool,   // The camera went through some or all of it.
+  is_entered: Bool,     // The camera went through some or all of it.
   coverage: Coverage?,  // This is none if it has no length.
 }
 
 pub fn Part.is_partly_inspected(self) -> Bool {
-  @is_traversed and @coverage is some(it) and not it.missed.is_empty()
+  @is_entered and @coverage is some(it) and not it.missed.is_empty()
 }
 
 // Smoke passes from `from` into `to`.
@@ -74,7 +74,7 @@ pub fn resolve(notes: Notes) -> Plan {
     + misfit_measures(notes, positions)
   if not problems.is_empty() { fail BadNotes(problems) }
 
-  traversed = Set.of(notes.traversals.map(cam => cam.section.key))
+  entered = Set.of(notes.cams.map(cam => cam.section.key))
   runs = pooled_runs(notes, positions)
   Plan {
     parts: List.filled_by(notes.declarations.size, at => {
@@ -83,7 +83,7 @@ pub fn resolve(notes: Notes) -> Plan {
         name: it.name,
         kind: it.kind,
         description: it.description,
-        is_traversed: traversed.has(it.name.key),
+        is_entered: entered.has(it.name.key),
         coverage: it.length.map(length => Coverage(length, runs[at])),
       }
     }),
@@ -103,7 +103,7 @@ pub spec fn has_good_names(notes: Notes) -> Bool {
     and notes.joins.all(
       join => is_declared(notes, join.to, :section) or is_declared(notes, join.to, :outlet)
     )
-    and notes.traversals.all(cam => is_declared(notes, cam.section, :section))
+    and notes.cams.all(cam => is_declared(notes, cam.section, :section))
     and notes.defects.all(defect => is_declared(notes, defect.section, :section))
 }
 
@@ -119,7 +119,7 @@ spec fn is_declared(notes: Notes, name: Name, kind: Kind) -> Bool {
 
 // Whether each point and stretch is in a section that has a length, and stays within that.
 pub spec fn has_good_measures(notes: Notes) -> Bool {
-  notes.traversals.all(cam => cam.runs.all(run => has_room(notes, cam.section, run)))
+  notes.cams.all(cam => cam.runs.all(run => has_room(notes, cam.section, run)))
     and every defect in notes.defects {
       if defect.measure is some(measure) { has_room(notes, defect.section, measure) }
     }
@@ -137,14 +137,14 @@ pub spec fn is_plan_of(draft: Plan, notes: Notes) -> Bool {
 }
 
 // The parts are the ones that were declared, and a name stands for just one of them. A part counts
-// as traversed exactly when some cam line names it, wherever that line is.
+// as entered exactly when some cam line names it, wherever that line is.
 spec fn has_parts_of(draft: Plan, notes: Notes) -> Bool {
   draft.parts.size == notes.declarations.size and every at, part in draft.parts {
     part.name == notes.declarations[at].name
       and part.kind == notes.declarations[at].kind
       and part.description == notes.declarations[at].description
       and part.coverage?.length == notes.declarations[at].length
-      and part.is_traversed == notes.traversals.any(cam => cam.section.key == part.name.key)
+      and part.is_entered == notes.cams.any(cam => cam.section.key == part.name.key)
       and has_coverage_of(part, notes)
       and every earlier in 0..at { draft.parts[earlier].name.key != part.name.key }
   }
@@ -154,8 +154,7 @@ spec fn has_parts_of(draft: Plan, notes: Notes) -> Bool {
 spec fn has_coverage_of(part: Part, notes: Notes) -> Bool {
   pooled = part.coverage else return true
   every centimetre in 0..pooled.length {
-    pooled.has_seen(centimetre)
-      == is_filmed(notes.traversals, part.name.key, pooled.length, centimetre)
+    pooled.has_seen(centimetre) == is_filmed(notes.cams, part.name.key, pooled.length, centimetre)
   }
 }
 
@@ -237,13 +236,11 @@ fn pooled_runs(notes: Notes, positions: Map<Text, Size>) -> List<List<Stretch>> 
   proved require every at, it in notes.declarations { positions.get(it.name.key) == at }
   proved require every key, at in positions { notes.declarations.get(at)?.name.key == key }
   claim result.size == notes.declarations.size
-  claim every at, it in notes.declarations { is_pool_of(result[at], notes.traversals, it) }
+  claim every at, it in notes.declarations { is_pool_of(result[at], notes.cams, it) }
 
   var runs = List.filled(notes.declarations.size, List<Stretch>())
-  for done, cam in notes.traversals {
-    invariant every at, it in notes.declarations {
-      is_pool_of(runs[at], notes.traversals[..done], it)
-    }
+  for done, cam in notes.cams {
+    invariant every at, it in notes.declarations { is_pool_of(runs[at], notes.cams[..done], it) }
 
     at = position_of(cam.section, positions)
     if notes.declarations[at].length is some(length) { runs[at] += stretches_seen(cam, length) }
@@ -334,14 +331,14 @@ fn misused_names(notes: Notes, positions: Map<Text, Size>) -> List<Problem> {
   problems.keys()
 }
 
-type Role = join_source | join_target | traversed | defective
+type Role = join_source | join_target | entered | defective
 
 fn mentions(notes: Notes) -> List<(Name, Role)> {
   claim every join in notes.joins {
     result.has((join.from, :join_source)) and result.has((join.to, :join_target))
   }
 
-  claim every cam in notes.traversals { result.has((cam.section, :traversed)) }
+  claim every cam in notes.cams { result.has((cam.section, :entered)) }
   claim every defect in notes.defects { result.has((defect.section, :defective)) }
   claim every it in result { is_mentioned(notes, it.0, it.1) }
 
@@ -351,7 +348,7 @@ fn mentions(notes: Notes) -> List<(Name, Role)> {
     found.push((join.to, :join_target))
   }
 
-  for cam in notes.traversals { found.push((cam.section, :traversed)) }
+  for cam in notes.cams { found.push((cam.section, :entered)) }
   for defect in notes.defects { found.push((defect.section, :defective)) }
   found
 }
@@ -362,14 +359,12 @@ table misuse(kind: Kind?, role: Role) -> Str? {
   some(:section) | _            => none
   some(:outlet)  | :join_target => none
   some(:outlet)  | :join_source => "is an outlet, so arrows can only point toward it"
-  some(:outlet)  | :traversed   => "is an outlet, and a cam line can only name sections"
+  some(:outlet)  | :entered     => "is an outlet, and a cam line can only name sections"
   some(:outlet)  | :defective   => "is an outlet, and a defect can only be in a section"
 }
 
 fn misfit_measures(notes: Notes, positions: Map<Text, Size>) -> List<Problem> {
-  problems = notes.traversals.filter_map(
-    it => misfit(it.section, it.runs, notes.declarations, positions)
-  )
+  problems = notes.cams.filter_map(it => misfit(it.section, it.runs, notes.declarations, positions))
     + notes.defects.filter_map(
       it => misfit(it.section, [try it.measure], notes.declarations, positions)
     )

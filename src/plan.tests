@@ -9,7 +9,7 @@ fn errors_in(input: Str) -> List<Text> {
 
 test "a name can be used above its declaration, and in another case" {
   plan = plan_of("d A: crack\nj a > POT\nc a\no pot\ns a b")
-  expect plan.parts.map(part => "{part.name.text} {part.is_traversed}")
+  expect plan.parts.map(part => "{part.name.text} {part.is_entered}")
     == ["pot false", "a true", "b false"]
   expect plan.joins == [Join { from: 1, to: 0, line: 2 }]
   expect plan.defects == [Defect { section: 1, span: none, description: "crack", line: 1 }]

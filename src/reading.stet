@@ -77,10 +77,10 @@ spec fn section_lines(
 ) -> [[[u8]]] {
   part = draft.parts.get(at) else return []
   is_partial = not gaps_in(draft, at).is_empty()
-  wall = margin + if is_partial { "▒" } else if part.is_traversed { "█" } else { "░" }
+  wall = margin + if is_partial { "▒" } else if part.is_entered { "█" } else { "░" }
   label = if is_partial {
     "PARTLY INSPECTED"
-  } else if part.is_traversed {
+  } else if part.is_entered {
     "inspected"
   } else {
     "NOT INSPECTED"
@@ -170,7 +170,7 @@ spec fn findings_in(draft: Plan, section: Int) -> [Finding] {
 // The stretches that the camera missed, in a section that it went into.
 spec fn gaps_in(draft: Plan, section: Int) -> [Stretch] {
   part = draft.parts.get(section) else return []
-  if part.is_traversed and part.coverage is some(pooled) { pooled.missed } else { [] }
+  if part.is_entered and part.coverage is some(pooled) { pooled.missed } else { [] }
 }
 
 spec fn exits_from(joins: [plan.Join], section: Int) -> [Size] {
@@ -186,7 +186,7 @@ spec fn drawn_sections(rows: [Row]) -> [Size] {
 }
 
 spec fn totals(draft: Plan, sections: [Size]) -> [u8] {
-  unseen = sections.count(at => draft.parts.get(at)?.is_traversed != true)
+  unseen = sections.count(at => draft.parts.get(at)?.is_entered != true)
   partly_seen = sections.count(at => not gaps_in(draft, at).is_empty())
   defects = sections.sum(at => defects_in(draft.defects, at).size)
   decimal_with_commas(sections.size)

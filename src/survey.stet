@@ -38,9 +38,7 @@ pub fn Survey.from_notes(input: [u8]) -> Survey {
 
   // Nobody is told of a defect in a section that no cam line names.
   claim if succeeds and notation.parse(input) returns notes {
-    every defect in notes.defects {
-      notes.traversals.any(cam => cam.section.key == defect.section.key)
-    }
+    every defect in notes.defects { notes.cams.any(cam => cam.section.key == defect.section.key) }
   }
 
   // Nor of one at a spot that no cam line covers.
@@ -68,11 +66,11 @@ spec fn is_on_film(
   key = defect.section.key
   if low < 0 or high > length { return false }
   if low == high {
-    return plan.is_filmed(notes.traversals, key, length, low - 1)
-      or plan.is_filmed(notes.traversals, key, length, low)
+    return plan.is_filmed(notes.cams, key, length, low - 1)
+      or plan.is_filmed(notes.cams, key, length, low)
   }
 
-  every centimetre in low..high { plan.is_filmed(notes.traversals, key, length, centimetre) }
+  every centimetre in low..high { plan.is_filmed(notes.cams, key, length, centimetre) }
 }
 
 // Whether the plan has something in it, and breaks none of the spec's three rules.
@@ -87,7 +85,7 @@ spec fn is_sound(draft: Plan) -> Bool {
 
 // A defect with no position could be anywhere, so the camera has to have seen the whole section.
 spec fn is_in_view(part: plan.Part, span: Span?) -> Bool {
-  if part.kind != :section or not part.is_traversed { return false }
+  if part.kind != :section or not part.is_entered { return false }
 
   pooled = part.coverage else return true
   pooled.has_seen_all(span else Span { low: 0, high: pooled.length })
@@ -119,7 +117,7 @@ fn unseen_defects(draft: Plan) -> List<Problem> {
 fn why_unseen(part: plan.Part, span: Span?) -> Text? {
   claim (result is none) == is_in_view(part, span)
 
-  if part.kind != :section or not part.is_traversed {
+  if part.kind != :section or not part.is_entered {
     return ", but no cam line says that the camera went through it"
   }
 

@@ -5,7 +5,7 @@ spec fn is_mentioned(notes: Notes, name: Name, role: Role) -> Bool {
   match role {
     :join_source => notes.joins.any(join => join.from == name)
     :join_target => notes.joins.any(join => join.to == name)
-    :traversed => notes.traversals.any(cam => cam.section == name)
+    :entered => notes.cams.any(cam => cam.section == name)
     :defective => notes.defects.any(defect => defect.section == name)
   }
 }
@@ -13,7 +13,7 @@ spec fn is_mentioned(notes: Notes, name: Name, role: Role) -> Bool {
 spec fn are_all_fit(notes: Notes, positions: Map<Text, Size>) -> Bool {
   notes.joins.all(join => is_fit(notes, positions, join.from, :join_source))
     and notes.joins.all(join => is_fit(notes, positions, join.to, :join_target))
-    and notes.traversals.all(cam => is_fit(notes, positions, cam.section, :traversed))
+    and notes.cams.all(cam => is_fit(notes, positions, cam.section, :entered))
     and notes.defects.all(defect => is_fit(notes, positions, defect.section, :defective))
 }
 
