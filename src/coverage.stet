@@ -1,6 +1,6 @@
 // Works out how much of one section the camera saw. Everything is measured from the section's
 // bottom, and centimetre n is the one that runs from n to n + 1.
-import ./measures { Gaps, Length, Span, Stretch }
+import ./measures { Neighbors, Length, Span, Stretch }
 
 part proofs/coverage
 
@@ -38,11 +38,11 @@ pub fn Coverage.new(length: Length, runs: [Stretch]) -> Coverage {
   rising = runs.sorted_by(run => run.low)
   for done, run in rising {
     invariant every it in rising[..done] { it.high <= reached }
-    invariant are_apart(missed) and every gap in missed { gap.high < reached }
+    invariant are_apart(missed) and every stretch in missed { stretch.high < reached }
 
-    // No run reaches into a gap, not even one that's still to come, since those start higher up.
-    invariant every gap in missed {
-      every it in rising { it.high <= gap.low or gap.high <= it.low }
+    // No run reaches into a missed stretch, not even a later run, since those start higher up.
+    invariant every stretch in missed {
+      every it in rising { it.high <= stretch.low or stretch.high <= it.low }
     }
 
     invariant every centimetre in 0..reached {
@@ -88,20 +88,18 @@ pub fn Coverage.first_in_the_way(self, span: Span) -> Stretch? {
   if stretch.low < span.high or stretch.low == 0 { stretch } else { none }
 }
 
-pub fn Coverage.gaps_around(self, span: Span) -> Gaps {
-  claim result == neighbors(self, span)
+pub fn Coverage.neighbors(self, span: Span) -> Neighbors {
+  claim result == neighbors_of(self, span)
 
-  Gaps {
+  Neighbors {
     beneath: @missed[..@missed.partition_point(stretch => stretch.high <= span.low)].last(),
     over: @missed.get(@missed.partition_point(stretch => stretch.low < span.high)),
-    length: @length,
   }
 }
 
-pub spec fn neighbors(pooled: Coverage, span: Span) -> Gaps {
-  Gaps {
+pub spec fn neighbors_of(pooled: Coverage, span: Span) -> Neighbors {
+  Neighbors {
     beneath: pooled.missed.last_where(stretch => stretch.high <= span.low),
     over: pooled.missed.first_where(stretch => stretch.low >= span.high),
-    length: pooled.length,
   }
 }

@@ -13,7 +13,7 @@ test "the camera saw the ends of a run, but not an end of the section that it di
     == ["0-1", "0-1", none, none, "2-4.5", "2-4.5"]
 }
 
-// The model looks at every half centimetre, so it sees a gap between two neighboring marks.
+// The model looks at every half centimetre, so it sees a miss between two runs that nearly touch.
 fn halves_in(span: Span) -> List<Int> {
   List.filled_by(2 * (span.high - span.low) + 1, at => 2 * span.low + at)
 }
@@ -31,17 +31,17 @@ test "every three runs in a short section agree with a look at each half centime
       for third in choices {
         runs = [first, second, third]
         seen = Set.of(runs.flat_map(run => halves_in(run)))
-        gaps = halves_in(Span { low: 0, high: length })
+        unseen = halves_in(Span { low: 0, high: length })
           .split_where(half => seen.has(half))
-          .filter(gap => not gap.is_empty())
-          .map(gap => copy gap)
-        missed = stretches(gaps.map(gap => (gap[0] / 2, (gap[gap.size - 1] + 1) / 2)))
+          .filter(halves => not halves.is_empty())
+          .map(halves => copy halves)
+        missed = stretches(unseen.map(halves => (halves[0] / 2, (halves[halves.size - 1] + 1) / 2)))
 
         coverage = Coverage(length, runs)
         expect coverage.missed == missed
         expect coverage.centimetres_seen() == seen.count(half => half % 2 == 1)
         for span in spans {
-          lowest = gaps.find_where(gap => halves_in(span).any(half => gap.has(half)))
+          lowest = unseen.find_where(halves => halves_in(span).any(half => halves.has(half)))
           expect coverage.first_in_the_way(span) == lowest.map(at => missed[at])
         }
       }

@@ -1,7 +1,7 @@
 // Draws a survey from each outlet down, as it stands in the building.
 import graph
 import unicode
-import ./coverage { Coverage, neighbors }
+import ./coverage { Coverage, neighbors_of }
 import ./measures {
   Length, Span, Stretch, Unit, defect_end, ends_text, excess, missed_from, missed_to, nearest,
   number_text, seen_total,
@@ -28,18 +28,18 @@ data Row { depth: Size, item: Item }
 
 type Item =
   | section(Size)
-  | fork  // A side branch starts here.
-  | gap   // A side branch has ended, and the flue on its left carries on.
+  | fork    // A side branch starts here.
+  | spacer  // A side branch has ended, and the flue on its left carries on.
 
 // What's listed below a section's own line.
-type Finding = defect(span: Span?, description: Text) | missed(Stretch, section_length: Length)
+type Finding = defect(span: Span?, description: Text) | missed(Stretch)
 
 // Defects with no position come first, and the rest follow from the top down.
 fn Finding.rank(self) -> (Int, Int, Int) {
   match self {
     :defect(none, _) => (0, 0, 0)
     :defect(some(span), _) => (1, -span.high, -span.low)
-    :missed(stretch, _) => (1, -stretch.high, -stretch.low)
+    :missed(stretch) => (1, -stretch.high, -stretch.low)
   }
 }
 
@@ -87,7 +87,7 @@ fn Layout.new(draft: Plan, unit: Unit) -> Layout {
 
     // A section that was wholly missed says so on its own line.
     if part.is_entered and part.coverage is some(pooled) {
-      findings[at] += pooled.missed.map(stretch => Finding.missed(stretch, pooled.length))
+      findings[at] += pooled.missed.map(stretch => Finding.missed(stretch))
     }
 
     prove findings[at] == findings_in(draft, at)
@@ -153,7 +153,7 @@ fn lay_out(
       rows.push(Row { depth, item: :fork })
       rows.push(Row { depth: depth + 1, item: :section(side) })
       lay_out(branches, side, depth + 1, edit rows, outlet)
-      rows.push(Row { depth, item: :gap })
+      rows.push(Row { depth, item: :spacer })
     }
 
     rows.push(Row { depth, item: :section(largest) })
@@ -213,7 +213,7 @@ fn Layout.cells(self, row: Row) -> List<List<Text>> {
   margin = passing_flue.repeat(row.depth)
   match row.item {
     :fork => [["{margin}├──┐"]]
-    :gap => [["{margin}│"]]
+    :spacer => [["{margin}│"]]
     :section(at) => @section_cells(at, margin)
   }
 }
@@ -253,7 +253,7 @@ fn Layout.section_cells(self, at: Size, margin: Str) -> List<List<Text>> {
   }
 
   prove if part.is_entered and part.coverage is some(pooled) {
-    every stretch in pooled.missed { @findings[at].has(:missed(stretch, pooled.length)) }
+    every stretch in pooled.missed { @findings[at].has(:missed(stretch)) }
   }
 
   lines
@@ -265,14 +265,19 @@ fn Finding.cells(self, pooled: Coverage?, margin: Str, wall: Str, unit: Unit) ->
   match self {
     :defect(none, description) => [wall, "  ✗ DEFECT", description]
     :defect(some(span), description) => {
-      gaps = pooled?.gaps_around(span) else panic("a position needs its section to have a length")
-      [wall, "  ✗ DEFECT {unit.defect_span(span, gaps)} {unit.symbol} up", description]
+      measured = measured_coverage(pooled)
+      place = unit.defect_span(span, measured.neighbors(span), measured.length)
+      [wall, "  ✗ DEFECT {place} {unit.symbol} up", description]
     }
-    :missed(stretch, length) => [
-      "{margin}░",
-      "  NOT INSPECTED {unit.missed_stretch(stretch, length)} {unit.symbol} up",
-    ]
+    :missed(stretch) => {
+      place = unit.missed_stretch(stretch, measured_coverage(pooled).length)
+      ["{margin}░", "  NOT INSPECTED {place} {unit.symbol} up"]
+    }
   }
+}
+
+fn measured_coverage(pooled: Coverage?) -> read Coverage {
+  pooled else panic("a position needs its section to have a length")
 }
 
 fn Layout.tally(self, sections: [Size]) -> Text {
@@ -280,14 +285,14 @@ fn Layout.tally(self, sections: [Size]) -> Text {
 
   // Totals that cover a section that the camera missed, or missed some of, always warn of it.
   claim if sections.any(at => not @plan.parts[at].is_entered) { result.contains("NOT INSPECTED") }
-  claim if sections.any(at => not gaps_in(@plan, at).is_empty()) {
+  claim if sections.any(at => not missed_in(@plan, at).is_empty()) {
     result.contains("PARTLY INSPECTED")
   }
 
   unseen = sections.count(at => not @plan.parts[at].is_entered)
   partly_seen = sections.count(at => @plan.parts[at].is_partly_inspected())
   defects = sections.sum(at => @findings[at].count(finding => finding is :defect(_, _)))
-  prove partly_seen == sections.count(at => not gaps_in(@plan, at).is_empty())
+  prove partly_seen == sections.count(at => not missed_in(@plan, at).is_empty())
   prove every at in sections {
     @findings[at].count(finding => finding is :defect(_, _)) == defects_in(@plan.defects, at).size
   } by {

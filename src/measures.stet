@@ -10,9 +10,8 @@ pub data Span { low: Centimetres, high: Centimetres } where low <= high
 
 pub type Stretch = Span where it.low < it.high
 
-// The missed stretches that are next beneath a defect and next over it, in a section of this
-// length.
-pub data Gaps { beneath: Stretch?, over: Stretch?, length: Length }
+// The missed stretches that are next beneath a defect and next over it.
+pub data Neighbors { beneath: Stretch?, over: Stretch? }
 
 pub type End = bottom | top
 
@@ -105,16 +104,19 @@ fn Unit.missed_top(self, stretch: Stretch, length: Length) -> Int {
   min(@hundredths(stretch.high, :ceiling), @hundredths(length, :half_even))
 }
 
-// Writes "1.2" or "1.2-3.7". Each end is the nearest number that's between the gaps as they're
+// Writes "1.2" or "1.2-3.7". Each end is the nearest number that's between the neighbors as they're
 // printed, or just the nearest if they overlap.
-pub fn Unit.defect_span(self, span: Span, gaps: Gaps) -> Text {
-  require if gaps.beneath is some(it) { it.high <= gaps.length }
-  claim result == ends_text(defect_end(self, span.low, gaps), defect_end(self, span.high, gaps))
+pub fn Unit.defect_span(self, span: Span, neighbors: Neighbors, length: Length) -> Text {
+  require if neighbors.beneath is some(it) { it.high <= length }
+  claim result == ends_text(
+    defect_end(self, span.low, neighbors, length),
+    defect_end(self, span.high, neighbors, length),
+  )
 
   low = @hundredths(span.low, :half_even)
   high = @hundredths(span.high, :half_even)
-  lowest = gaps.beneath.map(it => @missed_top(it, gaps.length)) else 0
-  highest = gaps.over.map(it => @missed_bottom(it)) else Int.max_value()
+  lowest = neighbors.beneath.map(it => @missed_top(it, length)) else 0
+  highest = neighbors.over.map(it => @missed_bottom(it)) else Int.max_value()
   if lowest > highest { return write_ends(low, high) }
   write_ends(low.clamp(lowest, highest), high.clamp(lowest, highest))
 }
@@ -148,19 +150,19 @@ pub spec fn missed_to(unit: Unit, stretch: Stretch, length: Int) -> Int {
 }
 
 // The number that's printed for one end of a defect.
-pub spec fn defect_end(unit: Unit, centimetres: Int, gaps: Gaps) -> Int {
+pub spec fn defect_end(unit: Unit, centimetres: Int, neighbors: Neighbors, length: Int) -> Int {
   number = nearest(unit, centimetres)
-  if gaps.beneath is some(lower)
-      and gaps.over is some(upper)
-      and missed_from(unit, upper) < missed_to(unit, lower, gaps.length) {
+  if neighbors.beneath is some(lower)
+      and neighbors.over is some(upper)
+      and missed_from(unit, upper) < missed_to(unit, lower, length) {
     return number
   }
 
-  if gaps.beneath is some(lower) and number < missed_to(unit, lower, gaps.length) {
-    return missed_to(unit, lower, gaps.length)
+  if neighbors.beneath is some(lower) and number < missed_to(unit, lower, length) {
+    return missed_to(unit, lower, length)
   }
 
-  if gaps.over is some(upper) { min(number, missed_from(unit, upper)) } else { number }
+  if neighbors.over is some(upper) { min(number, missed_from(unit, upper)) } else { number }
 }
 
 // The number that's printed for how much was seen, of all that was measured.

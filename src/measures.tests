@@ -28,10 +28,10 @@ test "every distance that can be typed is less than half a tenth from its feet" 
 }
 
 test "a stretch whose ends come to the same number is written as a point" {
-  gaps = Gaps { beneath: none, over: none, length: 450 }
-  expect Unit.feet.defect_span(Span { low: 100, high: 101 }, gaps) == "3.3"
-  expect Unit.feet.defect_span(Span { low: 100, high: 103 }, gaps) == "3.3-3.4"
-  expect Unit.metres.defect_span(Span { low: 100, high: 101 }, gaps) == "1-1.01"
+  neighbors = Neighbors { beneath: none, over: none }
+  expect Unit.feet.defect_span(Span { low: 100, high: 101 }, neighbors, 450) == "3.3"
+  expect Unit.feet.defect_span(Span { low: 100, high: 103 }, neighbors, 450) == "3.3-3.4"
+  expect Unit.metres.defect_span(Span { low: 100, high: 101 }, neighbors, 450) == "1-1.01"
 }
 
 test "a missed stretch is rounded outward, but not past its section's printed length" {

@@ -36,7 +36,7 @@ fn Mark.typed(self, length: Int) -> Text {
   if @is_typed_from_top { "^{from_top.text()}" } else { "@{@text()}" }
 }
 
-// The model looks at every half centimetre, so it sees a gap between two neighboring marks.
+// The model looks at every half centimetre, so it sees a miss between two runs that nearly touch.
 fn Mark.halves(self) -> List<Int> { List.filled_by(2 * (@high - @low) + 1, at => 2 * @low + at) }
 
 fn House.is_entered(self, section: Int) -> Bool {
@@ -49,14 +49,14 @@ fn House.has_seen(self, section: Int, half: Int) -> Bool {
 }
 
 // What the camera missed of a section that it entered, from the bottom up.
-fn House.gaps(self, section: Int) -> List<Mark> {
+fn House.missed(self, section: Int) -> List<Mark> {
   length = @lengths.get(section) else return []
   if not @is_entered(section) { return [] }
 
   Mark { low: 0, high: length }.halves()
     .split_where(half => @has_seen(section, half))
-    .filter(gap => not gap.is_empty())
-    .map(gap => Mark { low: gap[0] / 2, high: (gap[gap.size - 1] + 1) / 2 })
+    .filter(stretch => not stretch.is_empty())
+    .map(stretch => Mark { low: stretch[0] / 2, high: (stretch[stretch.size - 1] + 1) / 2 })
 }
 
 // How the error for a defect has to end, if it gets one.
@@ -66,8 +66,9 @@ fn House.objection(self, defect: Int) -> Text? {
 
   mark = @defect_marks.get(defect) else Mark { low: 0, high: try @lengths.get(section) }
   half = try mark.halves().first_where(half => not @has_seen(section, half))
-  gap = @gaps(section).first_where(gap => gap.halves().has(half)) else panic("it's in a gap")
-  "missed {gap.text()} m up"
+  stretch =
+    @missed(section).first_where(stretch => stretch.halves().has(half)) else panic("it was missed")
+  "missed {stretch.text()} m up"
 }
 
 fn House.sections(self) -> List<Int> {
@@ -182,9 +183,9 @@ fn House.facts_below(self, outlet: Int) -> List<Text> {
   var facts = @joins.filter(((_, to)) => below.has(to)).map(((from, to)) => "p{from} feeds p{to}")
   for section in @sections().filter(it => below.has(it)) {
     var state: Text = if @is_entered(section) { "█ inspected" } else { "░ NOT INSPECTED" }
-    for gap in @gaps(section) {
+    for stretch in @missed(section) {
       state = "▒ PARTLY INSPECTED"
-      facts.push("p{section} is NOT INSPECTED {gap.text()} m up")
+      facts.push("p{section} is NOT INSPECTED {stretch.text()} m up")
     }
 
     if @lengths.get(section) is some(length) { state += ", {metres(length)} m" }
@@ -209,7 +210,7 @@ fn House.totals_below(self, outlet: Int) -> List<Text> {
   }
 
   missed = below.count(section => not @is_entered(section))
-  partial = below.count(section => not @gaps(section).is_empty())
+  partial = below.count(section => not @missed(section).is_empty())
   defects = @defects.count(section => below.has(section))
   counts: List<Text> = [
     if below.size == 1 { "1 section" } else { "{below.size} sections" },

@@ -61,7 +61,7 @@ spec fn row_lines(draft: Plan, findings: [List<Finding>], row: Row, unit: Unit) 
   margin = "│  ".repeat(row.depth)
   match row.item {
     :fork => [[margin + "├──┐"]]
-    :gap => [[margin + "│"]]
+    :spacer => [[margin + "│"]]
     :section(at) => section_lines(draft, at, findings.get(at) else [], margin, unit)
   }
 }
@@ -76,7 +76,7 @@ spec fn section_lines(
   unit: Unit,
 ) -> [[[u8]]] {
   part = draft.parts.get(at) else return []
-  is_partial = not gaps_in(draft, at).is_empty()
+  is_partial = not missed_in(draft, at).is_empty()
   wall = margin + if is_partial { "▒" } else if part.is_entered { "█" } else { "░" }
   label = if is_partial {
     "PARTLY INSPECTED"
@@ -108,16 +108,21 @@ spec fn finding_line(
   match finding {
     :defect(none, description) => [wall, "  ✗ DEFECT", description]
     :defect(some(span), description) => [wall, defect_label(span, pooled, unit), description]
-    :missed(stretch, length) => missed_line(stretch, length, margin, unit)
+    :missed(stretch) => if pooled is some(it) {
+      missed_line(stretch, it.length, margin, unit)
+    } else {
+      []
+    }
   }
 }
 
 // Only a section with a length can have a defect with a position.
 spec fn defect_label(span: Span, pooled: Coverage?, unit: Unit) -> [u8] {
   measured = pooled else return ""
-  gaps = neighbors(measured, span)
-  "  ✗ DEFECT "
-    + position_text(defect_end(unit, span.low, gaps), defect_end(unit, span.high, gaps), unit)
+  neighbors = neighbors_of(measured, span)
+  low = defect_end(unit, span.low, neighbors, measured.length)
+  high = defect_end(unit, span.high, neighbors, measured.length)
+  "  ✗ DEFECT " + position_text(low, high, unit)
 }
 
 spec fn missed_line(stretch: Stretch, length: Int, margin: [u8], unit: Unit) -> [[u8]] {
@@ -157,18 +162,17 @@ spec fn goes_above(first: Finding, second: Finding) -> Bool {
 spec fn span_of(finding: Finding) -> Span? {
   match finding {
     :defect(span, _) => span
-    :missed(stretch, _) => stretch
+    :missed(stretch) => stretch
   }
 }
 
 spec fn findings_in(draft: Plan, section: Int) -> [Finding] {
-  defects = defects_in(draft.defects, section)
-  pooled = draft.parts.get(section)?.coverage else return defects
-  defects + gaps_in(draft, section).map(stretch => Finding.missed(stretch, pooled.length))
+  defects_in(draft.defects, section)
+    + missed_in(draft, section).map(stretch => Finding.missed(stretch))
 }
 
 // The stretches that the camera missed, in a section that it went into.
-spec fn gaps_in(draft: Plan, section: Int) -> [Stretch] {
+spec fn missed_in(draft: Plan, section: Int) -> [Stretch] {
   part = draft.parts.get(section) else return []
   if part.is_entered and part.coverage is some(pooled) { pooled.missed } else { [] }
 }
@@ -187,7 +191,7 @@ spec fn drawn_sections(rows: [Row]) -> [Size] {
 
 spec fn totals(draft: Plan, sections: [Size]) -> [u8] {
   unseen = sections.count(at => draft.parts.get(at)?.is_entered != true)
-  partly_seen = sections.count(at => not gaps_in(draft, at).is_empty())
+  partly_seen = sections.count(at => not missed_in(draft, at).is_empty())
   defects = sections.sum(at => defects_in(draft.defects, at).size)
   decimal_with_commas(sections.size)
     + (if sections.size == 1 { " section, " } else { " sections, " })
@@ -275,8 +279,8 @@ pub proof fn defect_is_drawn_in_view(survey: Survey, defect: plan.Defect, unit: 
 }
 
 spec fn is_drawn_in_view(span: Span, pooled: Coverage, unit: Unit) -> Bool {
-  low = defect_end(unit, span.low, neighbors(pooled, span))
-  high = defect_end(unit, span.high, neighbors(pooled, span))
+  low = defect_end(unit, span.low, neighbors_of(pooled, span), pooled.length)
+  high = defect_end(unit, span.high, neighbors_of(pooled, span), pooled.length)
   is_clear = every stretch in pooled.missed {
     high <= missed_from(unit, stretch) or missed_to(unit, stretch, pooled.length) <= low
   }

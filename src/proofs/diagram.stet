@@ -74,13 +74,13 @@ proof fn seen_span_is_drawn_in_view(span: Span, pooled: Coverage, unit: Unit) {
     prove not pooled.has_seen(max(stretch.low, span.low)) or stretch.high <= span.low
   }
 
-  spec gaps = neighbors(pooled, span)
+  spec neighbors = neighbors_of(pooled, span)
   prove every stretch in pooled.missed {
     if stretch.high <= span.low {
-      gaps.beneath is some(lower)
+      neighbors.beneath is some(lower)
         and missed_to(unit, stretch, pooled.length) <= missed_to(unit, lower, pooled.length)
     } else {
-      gaps.over is some(upper) and missed_from(unit, upper) <= missed_from(unit, stretch)
+      neighbors.over is some(upper) and missed_from(unit, upper) <= missed_from(unit, stretch)
     }
   }
 }
