@@ -1,6 +1,6 @@
 // Works out how much of one section the camera saw. Everything is measured from the section's
 // bottom, and centimetre n is the one that runs from n to n + 1.
-import ./measures { Neighbors, Length, Span, Stretch }
+import ./measures { Length, Span, Stretch }
 
 part proofs/coverage
 
@@ -87,6 +87,9 @@ pub fn Coverage.first_in_the_way(self, span: Span) -> Stretch? {
 
   if stretch.low < span.high or stretch.low == 0 { stretch } else { none }
 }
+
+// The missed stretches that are next beneath a defect and next over it.
+pub data Neighbors { beneath: Stretch?, over: Stretch? }
 
 pub fn Coverage.neighbors(self, span: Span) -> Neighbors {
   claim result == neighbors_of(self, span)

@@ -1,3 +1,5 @@
+import ./units { span_in_metres }
+
 fn stretches(ends: [(Int, Int)]) -> List<Stretch> { ends.map(((low, high)) => Span { low, high }) }
 
 test "runs that touch or overlap merge, and a single centimetre between two is missed" {
@@ -9,7 +11,7 @@ test "runs that touch or overlap merge, and a single centimetre between two is m
 test "the camera saw the ends of a run, but not an end of the section that it didn't reach" {
   coverage = Coverage(450, stretches([(100, 200)]))
   points = [0, 99, 100, 200, 201, 450].map(at => Span { low: at, high: at })
-  expect points.map(point => coverage.first_in_the_way(point)?.in_metres())
+  expect points.map(point => coverage.first_in_the_way(point).map(span => span_in_metres(span)))
     == ["0-1", "0-1", none, none, "2-4.5", "2-4.5"]
 }
 

@@ -2,13 +2,13 @@
 import graph
 import unicode
 import ./coverage { Coverage, neighbors_of }
-import ./measures {
-  Length, Span, Stretch, Unit, defect_end, ends_text, excess, missed_from, missed_to, nearest,
-  number_text, seen_total,
-}
+import ./measures { Span, Stretch }
 import ./plan { Plan }
 import ./routes
 import ./survey { Survey }
+import ./units {
+  Unit, defect_end, ends_text, excess, missed_from, missed_to, nearest, number_text, seen_total,
+}
 
 part reading, proofs/diagram
 

@@ -2,9 +2,9 @@
 import cli
 import io
 import ./diagram
-import ./measures { Unit }
 import ./problems { Problem }
 import ./survey { Survey }
+import ./units { Unit }
 
 // Draws a diagram for each outlet in a chimney inspector's notes. With no FILE, or with -, it reads
 // standard input. The lines of the notes may come in any order:

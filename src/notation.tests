@@ -1,6 +1,7 @@
 import random { Rng }
 import tasks
 import ./typist
+import ./units { span_in_metres }
 
 fn joins_in(input: Str) -> Text {
   parse(input).joins.map(join => "{join.from.text}>{join.to.text}").join(" ")
@@ -59,7 +60,7 @@ test "a defect has a point or a stretch, from either end, and the signs are ordi
 
 test "each name on a cam line gets all of its stretches" {
   notes = parse("c a b @0-0.3, ^0-2.20 # @5-6\nc f@2")
-  expect notes.cams.map(it => it.runs.map(run => "{run.from} {run.span.in_metres()}"))
+  expect notes.cams.map(it => it.runs.map(run => "{run.from} {span_in_metres(run.span)}"))
     == [["bottom 0-0.3", "top 0-2.2"], ["bottom 0-0.3", "top 0-2.2"], []]
 }
 

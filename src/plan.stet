@@ -1,9 +1,10 @@
 // Looks up the names in the notes. The result says what the inspector meant, but not yet whether
 // that's a survey that can be accepted.
 import ./coverage { Coverage, covers }
-import ./measures { Length, Measure, Span, Stretch, in_metres, lower_end, upper_end }
+import ./measures { Length, Measure, Span, Stretch, lower_end, upper_end }
 import ./notation { CamNote, Declaration, DefectNote, JoinNote, Kind, Name, Notes }
 import ./problems { BadNotes, Problem }
+import ./units { in_metres, span_in_metres }
 
 part proofs/plan
 
@@ -387,7 +388,7 @@ fn misfit(
   if section.kind != :section { return none }
 
   measure = try typed.first_where(it => not it.fits(section.length))
-  word = (if measure.from == :bottom { "@" } else { "^" }) + measure.span.in_metres()
+  word = (if measure.from == :bottom { "@" } else { "^" }) + span_in_metres(measure.span)
   reason = if section.length is some(length) {
     "is only {in_metres(length)} m long"
   } else {

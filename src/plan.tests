@@ -40,7 +40,8 @@ test "an outlet can't be used as a section" {
 
 test "a defect's measure is turned into a span above each section's own bottom" {
   plan = plan_of("d a b ^0.2-0.5: x\nd a @3: x\nd b ^2: x\ns a =3\ns b =2")
-  expect plan.defects.map(it => it.span?.in_metres()) == ["2.5-2.8", "1.5-1.8", "3", "0"]
+  expect plan.defects.map(it => it.span.map(span => span_in_metres(span)))
+    == ["2.5-2.8", "1.5-1.8", "3", "0"]
 }
 
 test "a defect has to fit each of its sections" {

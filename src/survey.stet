@@ -5,6 +5,7 @@ import ./notation
 import ./plan { Plan }
 import ./problems { BadNotes, Problem }
 import ./routes
+import ./units { span_in_metres }
 
 pub type Survey { pub readonly plan: Plan }
   // Every defect is in a section that the camera went through, at a spot that it saw.
@@ -123,6 +124,6 @@ fn why_unseen(part: plan.Part, span: Span?) -> Text? {
 
   pooled = try part.coverage
   missed = try pooled.first_in_the_way(span else Span { low: 0, high: pooled.length })
-  place = if span is some(it) { "{it.in_metres()} m up" } else { "with no position" }
-  " {place}, but the camera missed {missed.in_metres()} m up"
+  place = if span is some(it) { "{span_in_metres(it)} m up" } else { "with no position" }
+  " {place}, but the camera missed {span_in_metres(missed)} m up"
 }
