@@ -7,7 +7,7 @@ import ./plan { Plan }
 import ./routes
 import ./survey { Survey }
 import ./units {
-  Unit, defect_end, ends_text, excess, missed_from, missed_to, nearest, number_text, seen_total,
+  Unit, defect_end, ends_text, is_close, missed_from, missed_to, nearest, number_text, seen_total,
 }
 
 part reading, proofs/diagram

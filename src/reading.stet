@@ -285,11 +285,9 @@ spec fn is_drawn_in_view(span: Span, pooled: Coverage, unit: Unit) -> Bool {
     high <= missed_from(unit, stretch) or missed_to(unit, stretch, pooled.length) <= low
   }
 
-  // Each end is exact in metres, and less than a tenth out in feet.
-  limit = if unit == :feet { 30_480 } else { 1 }
   low <= high
-    and -limit < excess(unit, low, span.low) < limit
-    and -limit < excess(unit, high, span.high) < limit
+    and is_close(unit, low, span.low)
+    and is_close(unit, high, span.high)
     and (is_clear or (unit == :feet and is_between_overlapping(span, pooled)))
 }
 

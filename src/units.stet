@@ -12,6 +12,10 @@ pub table Unit | symbol: Str {
 
 // A foot is exactly 0.3048 m, so this many centimetres are a hundred feet.
 const hundred_feet = 3048
+const tenths_in_hundred_feet = 1000
+
+// Numbers are kept in hundredths of their unit, and feet go up in steps of a tenth.
+const feet_step = 10
 
 // Converts to hundredths of the unit. Metres are exact, and feet are rounded to a whole tenth.
 fn Unit.hundredths(self, centimetres: Int, rounding: Round) -> Int {
@@ -19,7 +23,10 @@ fn Unit.hundredths(self, centimetres: Int, rounding: Round) -> Int {
 
   match self {
     :metres => centimetres
-    :feet => 10 * (centimetres.mul_div(1000, hundred_feet, rounding) else never)
+    :feet => {
+      tenths = centimetres.mul_div(tenths_in_hundred_feet, hundred_feet, rounding) else never
+      tenths * feet_step
+    }
   }
 }
 
@@ -38,7 +45,7 @@ pub fn Unit.seen_number(self, seen: Int, measured: Int) -> Text {
 
   number = @hundredths(seen, :half_even)
   hides_a_miss = seen < measured and number == @hundredths(measured, :half_even)
-  write_number(if hides_a_miss and number > 0 { number - 10 } else { number })
+  write_number(if hides_a_miss and number > 0 { number - feet_step } else { number })
 }
 
 // Writes a stretch that the camera missed. Its ends are rounded outward, since the nearest numbers
