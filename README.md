@@ -193,7 +193,7 @@ Proved, of which notes are accepted:
   a centimetre exactly when a cam line covers it.
 - A refusal has at least one error.
 
-Proved, of the drawing (src/reading.stet says how a diagram is read):
+Proved, of the drawing (src/specs/diagram.stet says how a diagram is read):
 
 - There's one diagram for each outlet, in the order of their declarations.
 - A diagram has every section that leads to its outlet, and no other, so none is left out of the

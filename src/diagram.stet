@@ -10,7 +10,7 @@ import ./units {
   Unit, defect_end, ends_text, is_close, missed_from, missed_to, nearest, number_text, seen_total,
 }
 
-part reading, proofs/diagram
+part specs/diagram, proofs/diagram
 
 table Inspection   | wall: Str | label: Str {
   inspected        | "█"       | "inspected"

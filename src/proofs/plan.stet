@@ -1,4 +1,5 @@
-// Why looking each name up by its first declaration refuses exactly the notes with a bad name.
+// Why looking each name up by its first declaration refuses exactly the notes with a bad name, and
+// the terms of the claims on resolve's helpers.
 part of plan
 
 spec fn is_mentioned(notes: Notes, name: Name, role: Role) -> Bool {
@@ -41,4 +42,8 @@ spec fn is_pool_of(runs: [Stretch], cams: [CamNote], section: Declaration) -> Bo
   every centimetre in 0..length {
     covers(runs, centimetre) == is_filmed(cams, section.name.key, length, centimetre)
   }
+}
+
+spec fn is_lookup(join: Join, note: JoinNote, positions: Map<Text, Size>) -> Bool {
+  positions.get(note.from.key) == join.from and positions.get(note.to.key) == join.to
 }
