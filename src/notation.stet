@@ -360,7 +360,7 @@ fn parse_names(words: [Str], line: Int) -> List<Name> {
 }
 
 // Takes all of one line's names, in the order in which they were typed, and gives each the first
-// spelling that it has there. That's what lets plan find the errors that a line repeats.
+// spelling that it has there. plan_errors.stet relies on that to drop a line's repeated errors.
 fn spell_as_first(edit names: [Name]) {
   // Most lines have a few different names, and comparing those is much quicker than making a map.
   if names.size <= 8 and names.all(name => names.count(it => it.key == name.key) == 1) { return }
