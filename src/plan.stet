@@ -32,11 +32,6 @@ pub data Plan { parts: List<Part>, joins: List<Join>, defects: List<Defect> }
 pub fn Plan.names(self, parts: [Size]) -> List<Text> { parts.map(part => @parts[part].name.text) }
 
 pub fn Plan.outlets(self) -> List<Size> {
-  claim every part in result { part < @parts.size and @parts[part].kind == :outlet }
-  claim every at, part in @parts {
-    if part.kind == :outlet { result.has(at) }
-  }
-
   claim result == range_list(0, @parts.size).filter(at => @parts.get(at)?.kind == :outlet)
 
   var outlets = List<Size>()

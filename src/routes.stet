@@ -65,6 +65,12 @@ fn find_vented(draft: Plan) -> List<Bool> {
   feeders = draft.feeders()
   var is_vented = draft.parts.map(part => part.kind == :outlet)
   var pending = draft.outlets()
+  prove every at, part in draft.parts {
+    if part.kind == :outlet { pending.has(at) }
+  } by {
+    prove range_list(0, draft.parts.size)[at] == at
+  }
+
   while pending.pop() is some(part) {
     invariant every at in pending { at < is_vented.size and is_vented[at] }
     invariant are_outlets_marked(draft, is_vented) and are_marks_true(draft, is_vented)
