@@ -1,3 +1,5 @@
+import ./helpers { chars_in_plane }
+
 fn diagram_of(notes: Str) -> Text { draw(Survey.from_notes(notes), :metres) }
 
 test "a straight flue is drawn from the top down, with each defect beside its section" {
@@ -159,10 +161,7 @@ test "defects with no position come first, and the rest go down by upper end and
 // The proofs stop at format_table, which replaces or drops some characters.
 test "every character that the notes may have is drawn as it was typed" {
   plane = each(0..=16)
-  chars = List
-    .filled_by(0x10000, at => at + plane * 0x10000)
-    .filter_map(code => Char.of(u32(code)))
-    .filter(char => not char.is_unsafe_to_print() and char != '\u{feff}')
+  chars = chars_in_plane(plane).filter(char => not char.is_unsafe_to_print() and char != '\u{feff}')
   text = "x{chars.map(char => "{char}").join("")}x"
   drawn = diagram_of("o pot\ns a: {text}\nj a > pot\nc a\nd a: {text}").lines()
   expect drawn[2].strip_suffix(text) == "█ a  inspected   "

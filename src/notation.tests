@@ -1,15 +1,11 @@
 import random { Rng }
 import tasks
+import ./helpers { chars_between, chars_in_plane, parse_errors }
 import ./typist
 import ./units { span_in_metres }
 
 fn joins_in(input: Str) -> Text {
   parse(input).joins.map(join => "{join.from.text}>{join.to.text}").join(" ")
-}
-
-fn errors_in(input: [u8]) -> List<Text> {
-  _ = parse(input) catch e { return e.problems.map(it => "{it.line}: {it.message}") }
-  []
 }
 
 test "each kind of line is read, by its word or its letter, in either case" {
@@ -104,7 +100,7 @@ const bad_measures: List<(Text, Text)> = [
 
 test "a measure that's mistyped or out of place makes a line that can't be read" {
   (line, reason) = each(bad_measures)
-  expect errors_in(line) == ["1: can't read \"{line}\": {reason}"]
+  expect parse_errors(line) == ["1: can't read \"{line}\": {reason}"]
 }
 
 test "joins chain, branch and point either way" {
@@ -146,7 +142,7 @@ test "a file from another editor reads the same" {
 
 test "each line that can't be read gets its own error" {
   lines = ["x a", "s", "s -a", "c a > b", "c a: all of it", "s ok", ": crack", "d a crack"]
-  expect errors_in(lines.join("\n")) == [
+  expect parse_errors(lines.join("\n")) == [
     `1: can't read "x a": "x" isn't a keyword; start the line with o, s, j, c or d `
       + "(outlet, section, join, cam or defect)",
     `2: can't read "s": "section" needs a name after it`,
@@ -162,25 +158,25 @@ test "each line that can't be read gets its own error" {
 
 test "the error for a line that can't be read names the line's sections" {
   line = each("c bend: too tight", "j bend > pot: 45 degrees", "s bend > pot", "j bend -> pot")
-  [error] = errors_in(line) else panic("one error")
+  [error] = parse_errors(line) else panic("one error")
   expect error.contains("bend")
 }
 
 test "a join needs names on both sides of each arrow, and just one on one side" {
   line = each("j a", "j a b", "j a >", "j > a", "j a >> b", "j")
-  expect errors_in(line)
+  expect parse_errors(line)
     == ["1: can't read \"{line}\": a join needs > or < between names, as in \"j hearth > stack\""]
-  expect errors_in("j a b > c d") == [
+  expect parse_errors("j a b > c d") == [
     `1: can't read "j a b > c d": an arrow has several names on both sides; `
       + "declare the place where they meet as a section",
   ]
 }
 
 test "bytes that aren't printable text are refused, even in a comment" {
-  expect errors_in([0xff]) == [`1: can't read "�": this line isn't UTF-8 text`]
-  expect errors_in("\ts\ta: \u{1b}[2J\r\n")
+  expect parse_errors([0xff]) == [`1: can't read "�": this line isn't UTF-8 text`]
+  expect parse_errors("\ts\ta: \u{1b}[2J\r\n")
     == [`1: can't read "s a: �[2J": this line has a control character, U+001B`]
-  expect errors_in("# old Mac\rd a: crack")
+  expect parse_errors("# old Mac\rd a: crack")
     == [`1: can't read "# old Mac�d a: crack": this line has a control character, U+000D`]
 }
 
@@ -188,7 +184,7 @@ test "damaged notes are read or refused, and never hang" (changes: [(u8, u8)]) {
   var input = copy "o é: pot # 1\ns a, b\nj a b > é < c # x\nc a\nd a: crack\n".bytes
   input.extend("s c =4.5\nc c @0-1.2, ^0-0.8\nd c @1: nest\n")
   for (position, byte) in changes { input[Int(position) % input.size] = byte }
-  _ = tasks.isolated(limits: tasks.Limits { cpu: :total(1s) }, () => errors_in(input).size)
+  _ = tasks.isolated(limits: tasks.Limits { cpu: :total(1s) }, () => parse_errors(input).size)
 }
 
 fn any_group(edit rng: Rng, max_size: Int) -> List<Int> {
@@ -279,7 +275,7 @@ test "every bad line is reported, and no good one" (choices: List<typist.Keyword
     }
   }
 
-  expect errors_in(lines.join("\n")).filter_map(error => error.cut(':').0.to_int()) == bad
+  expect parse_errors(lines.join("\n")).filter_map(error => error.cut(':').0.to_int()) == bad
 }
 
 const stray_text: List<Text> = [":", ": x", ">", "<", " -", "x", "\r", "\u{1b}[2J", "\u{202e}"]
@@ -297,7 +293,7 @@ test "whatever spoils a line, its error has all of its names, and is safe to pri
       // A name that's cut in two is no longer on the line, and nor is what follows a line break.
       if (typed.get(at) is some(next) and next.is_digit()) or stray.has('\n') { continue }
 
-      for error in errors_in(concat([typed[..at], stray, typed[at..]])) {
+      for error in parse_errors(concat([typed[..at], stray, typed[at..]])) {
         expect line.parts().all(part => error.lower_ascii().contains("p{part}"))
         expect not error.chars.any(char => char.is_unsafe_to_print())
       }
@@ -333,7 +329,7 @@ test "every short word after a sign is read exactly when the notation allows it 
       else => false
     }
 
-    expect errors_in("{start} {sign}{rest}{end}").is_empty() == is_allowed
+    expect parse_errors("{start} {sign}{rest}{end}").is_empty() == is_allowed
   }
 }
 
@@ -351,18 +347,18 @@ const lines_with_a_point: List<Text> = [
 
 test "no other character that's typed for a point lets a line be read with another number" {
   line = each(lines_with_a_point)
-  expect errors_in(line.replace("_", ".")).is_empty()
+  expect parse_errors(line.replace("_", ".")).is_empty()
 
-  for slip in List.filled_by(0x3100, code => code).filter_map(code => Char.of(u32(code))) {
+  for slip in chars_between(0, 0x3100) {
     // These can make another good measure, which nobody could tell from the one that was meant.
     if slip is '.' | '-' | '0'..='9' { continue }
 
-    expect not errors_in(line.replace("_", "{slip}")).is_empty()
+    expect not parse_errors(line.replace("_", "{slip}")).is_empty()
   }
 }
 
 test "a text that starts with a digit needs a space by its colon, even if the measure has its point" {
-  [error] = errors_in("Section p6 =1.05:1.5 m of old liner") else panic("one error")
+  [error] = parse_errors("Section p6 =1.05:1.5 m of old liner") else panic("one error")
   expect error.ends_with("put a space after the colon")
   expect parse("s p6 =1.05: 1.5 m of old liner").declarations[0].description == "1.5 m of old liner"
 }
@@ -381,7 +377,7 @@ test "a colon gets the error about a point just when it's between a measure and 
           and good_measures.has(measure)
           and right.is_empty()
           and text is "0" | "9: x"
-        errors = errors_in("{start}{left}{measure}{right}:{text}")
+        errors = parse_errors("{start}{left}{measure}{right}:{text}")
         expect errors.any(it => it.ends_with("write a point, or put a space after the colon"))
           == is_slip
       }
@@ -399,9 +395,7 @@ test "only a # that stands alone can hide any of a line that has names" {
   }
 }
 
-const all_spaces: List<Char> = List
-  .filled_by(0x10000, code => code)
-  .filter_map(code => Char.of(u32(code)))
+const all_spaces: List<Char> = chars_in_plane(0)
   .filter(char => char == '\t' or (char.is_space() and not char.is_unsafe_to_print()))
 
 test "a word that begins with # is a comment only before a space, or first on its line" (
@@ -412,7 +406,7 @@ test "a word that begins with # is a comment only before a space, or first on it
 
   for space in all_spaces {
     for word in ["#{next}", "##", "#:", "#, b", "#2 # why", "#2: crack"] {
-      [error] = errors_in("{start}{space}{word}") else panic("one error")
+      [error] = parse_errors("{start}{space}{word}") else panic("one error")
       expect error.contains("close up the name") and error.contains("put a space after the #")
       if word.contains("\u{feff}") { continue }  // No comment may have a byte order mark.
 
@@ -450,7 +444,7 @@ test "an invisible character is refused among names, ignored in a comment and ke
 
       pasted = typed[..at] + invisible + typed[at..]
       if at <= (names_end else typed.size) {
-        expect errors_in(pasted).map(error => error.contains(code)) == [true]
+        expect parse_errors(pasted).map(error => error.contains(code)) == [true]
       } else if line.text.is_empty() {
         expect parse(pasted) == parse(typed)
       } else {
@@ -474,7 +468,7 @@ test "a byte order mark is skipped at the start of a line, and refused anywhere 
     if not typed.is_boundary(at) { continue }
 
     pasted = typed[..at] + "\u{feff}" + typed[at..]
-    expect errors_in(pasted).map(error => error.ends_with(mark_error)) == [true]
+    expect parse_errors(pasted).map(error => error.ends_with(mark_error)) == [true]
   }
 }
 
@@ -492,7 +486,7 @@ test "the error gives the first invisible character, whatever else is wrong with
   (first, code) = each(invisibles)
   (second, _) = each(invisibles)
   (start, end) = each(starts_and_ends)
-  [error] = errors_in("{start}{first} b{second}{end}") else panic("one error")
+  [error] = parse_errors("{start}{first} b{second}{end}") else panic("one error")
   expect error.contains(code) and error.count("U+") == 1
 }
 
@@ -500,26 +494,26 @@ test "a byte order mark hides no other character that can't be seen, and none hi
   (other, code) = each(invisibles + [("\r", "U+000D")])
   (first, second) = each((other, "\u{feff}"), ("\u{feff}", other))
   (start, end) = each(starts_and_ends)
-  [error] = errors_in("{start}{first} b{second}c{end}") else panic("one error")
+  [error] = parse_errors("{start}{first} b{second}c{end}") else panic("one error")
   expect error.contains(code) and error.ends_with("; also, {mark_error}") and error.count("U+") == 2
 }
 
 test "an invisible character straight after a # gets its code and both cures" {
   cures = `isn't a name or a comment; close up the name, as in "flue#2", or put a space after the #`
   line = "o a #\u{200b} clay"
-  expect errors_in(line) == [
+  expect parse_errors(line) == [
     "1: can't read \"{line}\": a keyword or a name has an invisible character, U+200B; "
       + "type the line again; also, \"#\u{200b}\" {cures}",
   ]
 
   marked = "o a #\u{feff} clay"
-  expect errors_in(marked)
+  expect parse_errors(marked)
     == ["1: can't read \"{marked}\": \"#\u{feff}\" {cures}; also, {mark_error}"]
 }
 
 test "only one byte order mark is skipped, and only at the very start of a line" {
   input = each("", "c a\n") + each("\u{feff}\u{feff}", " \u{feff}") + each("c b", "# b", "")
-  expect errors_in(input).map(error => error.contains("U+FEFF")) == [true]
+  expect parse_errors(input).map(error => error.contains("U+FEFF")) == [true]
 }
 
 test "wherever a file ends, one with a mark that's joined to it starts a line, or is refused" (
@@ -536,7 +530,7 @@ test "wherever a file ends, one with a mark that's joined to it starts a line, o
     if first.is_empty() or first.ends_with("\n") {
       expect parse(joined) == parse(concat([first, second]))
     } else {
-      [error] = errors_in(joined) else panic("a joined line gets one error")
+      [error] = parse_errors(joined) else panic("a joined line gets one error")
       expect error.starts_with("{first.split('\n').count()}: ")
       expect error.contains("U+FEFF") and error.contains("a newline may be missing")
     }
@@ -545,7 +539,7 @@ test "wherever a file ends, one with a mark that's joined to it starts a line, o
 
 test "a defect needs something that can be seen, and a description doesn't" {
   for blank in all_texts(invisibles_and_joiners + [" ", "\u{a0}"], 3) {
-    expect errors_in("d a:{blank}").map(error => error.contains("and then the defect")) == [true]
+    expect parse_errors("d a:{blank}").map(error => error.contains("and then the defect")) == [true]
     expect parse("d a:{blank}x{blank}").defects[0].description == unicode.trim("{blank}x{blank}")
     expect parse("s a:{blank}").declarations[0].description == unicode.trim(blank)
     expect parse("#{blank}\nc a # {blank}") == parse("\nc a")
@@ -554,9 +548,7 @@ test "a defect needs something that can be seen, and a description doesn't" {
 
 test "any other character can be in a name, and any but a joiner can be a whole defect" {
   plane = each(0, 1, 14)  // The other planes have no format characters.
-  others = List
-    .filled_by(0x10000, at => at + plane * 0x10000)
-    .filter_map(code => Char.of(u32(code)))
+  others = chars_in_plane(plane)
     .filter(char => not char.is_unsafe_to_print() and not char.is_space() and char != '\u{feff}')
     .map(char => "{char}")
   name = "x"

@@ -1,11 +1,7 @@
+import ./helpers { errors_in }
 import ./notation
 
 fn plan_of(input: Str) -> Plan { resolve(notation.parse(input)) }
-
-fn errors_in(input: Str) -> List<Text> {
-  _ = plan_of(input) catch e { return e.problems.map(it => "{it.line}: {it.message}") }
-  []
-}
 
 test "a name can be used above its declaration, and in another case" {
   plan = plan_of("d A: crack\nj a > POT\nc a\no pot\ns a b")

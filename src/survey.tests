@@ -1,7 +1,4 @@
-fn errors_in(input: Str) -> List<Text> {
-  _ = Survey.from_notes(input) catch e { return e.problems.map(it => "{it.line}: {it.message}") }
-  []
-}
+import ./helpers { errors_in }
 
 const flue = "o pot\ns a b\nj a > b > pot\n"
 
