@@ -16,9 +16,10 @@ data House {
   lengths: Map<Int, Int> = Map(),  // In centimetres.
   wholly_seen: Set<Int> = Set(),   // The sections on a cam line with no stretch.
   runs: List<(Int, Mark)> = [],
-  defects: List<Int> = [],
-  defect_marks: Map<Int, Mark> = Map(),  // By the defect's place in the list.
+  defects: List<Defect> = [],
 }
+
+data Defect { section: Int, mark: Mark? = none }
 
 // A point or a stretch, in centimetres from the bottom, and the end that it's typed from.
 data Mark { low: Int, high: Int, is_typed_from_top: Bool = false }
@@ -60,11 +61,11 @@ fn House.missed(self, section: Int) -> List<Mark> {
 }
 
 // How the error for a defect has to end, if it gets one.
-fn House.objection(self, defect: Int) -> Text? {
-  section = @defects[defect]
+fn House.objection(self, defect: Defect) -> Text? {
+  section = defect.section
   if not @is_entered(section) { return "went through it" }
 
-  mark = @defect_marks.get(defect) else Mark { low: 0, high: try @lengths.get(section) }
+  mark = defect.mark else Mark { low: 0, high: try @lengths.get(section) }
   half = try mark.halves().first_where(half => not @has_seen(section, half))
   stretch =
     @missed(section).first_where(stretch => stretch.halves().has(half)) else panic("it was missed")
@@ -131,9 +132,9 @@ fn House.single_lines(self, edit rng: Rng) -> List<Line> {
     }
   }
 
-  for at, section in @defects {
-    var line = Line { keyword: :defect, groups: [[section]], text: defect_text(at) }
-    if @defect_marks.get(at) is some(mark) { line.measures.push(mark.typed(@lengths[section])) }
+  for at, defect in @defects {
+    var line = Line { keyword: :defect, groups: [[defect.section]], text: defect_text(at) }
+    if defect.mark is some(mark) { line.measures.push(mark.typed(@lengths[defect.section])) }
     lines.push(line)
   }
 
@@ -194,9 +195,9 @@ fn House.facts_below(self, outlet: Int) -> List<Text> {
     if exits.size > 1 { facts.push("p{section} splits into {exits}") }
   }
 
-  for at, section in @defects {
-    place = if @defect_marks.get(at) is some(mark) { " {mark.text()} m up" } else { "" }
-    if below.has(section) { facts.push("p{section} has {defect_text(at)}{place}") }
+  for at, defect in @defects {
+    place = if defect.mark is some(mark) { " {mark.text()} m up" } else { "" }
+    if below.has(defect.section) { facts.push("p{defect.section} has {defect_text(at)}{place}") }
   }
 
   facts.sorted()
@@ -211,7 +212,7 @@ fn House.totals_below(self, outlet: Int) -> List<Text> {
 
   missed = below.count(section => not @is_entered(section))
   partial = below.count(section => not @missed(section).is_empty())
-  defects = @defects.count(section => below.has(section))
+  defects = @defects.count(defect => below.has(defect.section))
   counts: List<Text> = [
     if below.size == 1 { "1 section" } else { "{below.size} sections" },
     if missed == 0 { "" } else { "{missed} NOT INSPECTED" },
@@ -457,9 +458,9 @@ fn expect_right_errors(house: House, page: Page, problems: [Problem]) {
   expect stranded.sorted() == house.sections().filter(section => not vented.has(section))
 
   var objections = List<Text>()
-  for at, section in house.defects {
-    if house.objection(at) is some(ending) {
-      objections.push("p{section} {defect_text(at)} {ending}")
+  for at, defect in house.defects {
+    if house.objection(defect) is some(ending) {
+      objections.push("p{defect.section} {defect_text(at)} {ending}")
     }
   }
 
@@ -491,7 +492,12 @@ fn expect_agreement(house: House, seed: u64) {
 
 test "every way of joining three sections and two outlets agrees with the model" {
   for choice in 0..1 << 15 {
-    var house = House { part_count: 5, wholly_seen: Set.of([2, 3]), defects: [3] }
+    var house = House {
+      part_count: 5,
+      wholly_seen: Set.of([2, 3]),
+      defects: [Defect { section: 3 }],
+    }
+
     for bit in 0..15 {
       if ((choice >> bit) & 1) == 1 { house.joins.add((outlet_count + bit / 5, bit % 5)) }
     }
@@ -526,13 +532,14 @@ fn House.apply(edit self, step: Step) {
     :extend_and_find_defects(onto, count) => {
       section = @add_section(onto)
       @wholly_seen.add(section)
-      @defects.grow_by(count, section)
+      @defects.grow_by(count, Defect { section })
     }
     :add_unjoined => @part_count += 1
     :add_join(from, to) => {
       @joins.add((sections[Int(from) % sections.size], Int(to) % @part_count))
     }
-    :add_defect(section) => @defects.push(sections[Int(section) % sections.size])
+    :add_defect(section) =>
+      @defects.push(Defect { section: sections[Int(section) % sections.size] })
   }
 }
 
@@ -584,15 +591,14 @@ test "measured houses agree with the model, wherever a defect is put" (seed: u64
   expect_agreement(house, seed)
   for _ in 0..10 {
     // A defect that's refused is tried on a copy, so the house stays good.
-    var changed = house
-    section = rng.between(outlet_count, house.part_count - 1)
-    changed.defects.push(section)
-    if rng.chance(0.8) and house.lengths.get(section) is some(length) {
-      changed.defect_marks[house.defects.size] = any_mark(length, edit rng)
+    var defect = Defect { section: rng.between(outlet_count, house.part_count - 1) }
+    if rng.chance(0.8) and house.lengths.get(defect.section) is some(length) {
+      defect.mark = any_mark(length, edit rng)
     }
 
+    changed = House { ..house, defects: house.defects + [defect] }
     expect_agreement(changed, seed)
-    if changed.objection(house.defects.size) is none { house = changed }
+    if changed.objection(defect) is none { house = changed }
   }
 }
 
@@ -611,10 +617,9 @@ test "every way of seeing a section's top 8 cm agrees with the model, with every
     for low in bottom..=bottom + 8 {
       for high in low..=bottom + 8 {
         mark = Mark { low, high }
-        if not mark.halves().all(half => house.has_seen(2, half)) { continue }
-
-        house.defect_marks[house.defects.size] = mark
-        house.defects.push(2)
+        if mark.halves().all(half => house.has_seen(2, half)) {
+          house.defects.push(Defect { section: 2, mark })
+        }
       }
     }
 
