@@ -1,164 +1,14 @@
 // Types up the model's houses, and compares the program's diagrams and errors with the model's.
 import random { Rng }
 import ./diagram
+import ./model/feet
 import ./model/house { Defect, House, Mark, Step, defect_text, outlet_count }
+import ./model/reader { facts_drawn, joins_spelled_in, parts_named_in, rows_of }
 import ./notation
 import ./plan
 import ./problems { BadNotes, Problem }
 import ./survey { Survey }
 import ./typist { Line, Page }
-
-// Returns the first column of what's left of a line, and the rest. Two spaces end a column.
-fn next_column(text: Str) -> (Str, Str) {
-  (column, rest) = text.cut_text("  ")
-  (column, (rest else "").trim_start())
-}
-
-// The upper and lower ends in a label such as "✗ DEFECT 1-2.5 m up".
-fn ends_in(label: Str) -> List<F64> {
-  ends = label.split_in(ascii_set(" -")).filter_map(word => word.to_float())
-  if ends.is_empty() { [F64.infinity()] } else { [ends[ends.size - 1], ends[0]] }
-}
-
-// Reads the same sentences off a diagram, by following its lines as a person would.
-fn facts_drawn(lines: [Str], outlet: Int) -> List<Text> {
-  // The last part that was drawn in each column, and its wall.
-  var above: List<Text> = ["p{outlet}"], wall = "", facts = List<Text>()
-  var previous_ends = ends_in("")
-  for line in lines {
-    var rest = line, column = 0
-    while rest.strip_prefix("│  ") is some(inner) { (rest, column) = (inner, column + 1) }
-
-    (drawn, labeled) = next_column(rest)
-    (label, text) = next_column(labeled)
-
-    // A section's rows go from the top down, after those that have no position.
-    if drawn.words().count() == 2 {
-      previous_ends = ends_in("")
-    } else if not label.is_empty() {
-      expect ends_in(label) <= previous_ends
-      previous_ends = ends_in(label)
-    }
-
-    match drawn.words().list()[..] {
-      ["│"] => above.truncate(column + 1)
-      ["├──┐"] => above.push(above[column])
-      [own_wall, name] => {
-        facts.push("{name} feeds {above[column]}")
-        facts.push("{name} is {own_wall} {label}: {text}")
-        above[column] = name
-        wall = own_wall
-      }
-      [same] if same == wall and label == "↑ SPLITS" => {
-        facts.push("{above[column]} splits into {parts_named_in(text).sorted()}")
-      }
-      [same] if same == wall and label.strip_prefix("✗ DEFECT") is some(place) => {
-        facts.push("{above[column]} has {text}{place}")
-      }
-      ["░"] if wall == "▒" and text.is_empty() => facts.push("{above[column]} is {label}")
-      else => panic("a line that doesn't belong in a diagram: {line}")
-    }
-  }
-
-  facts.sorted()
-}
-
-fn feet(metres_typed: Str) -> F64 { (metres_typed.to_float() else panic("a number")) / 0.3048 }
-
-fn to_tenth(number: F64) -> F64 { (number * 10.0).round() / 10.0 }
-
-// A missed stretch has the nearest tenths too, unless they'd leave some of it looking inspected.
-// `top` is its section's printed length. No distance here is a whole tenth of a foot, except 0.
-fn place_in_feet(place: Str, is_missed: Bool, top: F64) -> Text {
-  (first, second) = place.cut('-')
-  (real_low, real_high) = (feet(first), feet(second else first))
-  var low = to_tenth(real_low), high = to_tenth(real_high)
-  if is_missed and low > real_low { low -= 0.1 }
-  if is_missed and high < real_high and high < top { high += 0.1 }
-
-  place_text([low, high])
-}
-
-fn place_text(ends: [F64]) -> Text {
-  var numbers = ends.map(end => end.to_fixed(1).without_trailing_zeros())
-  numbers.dedup()
-  numbers.join("-")
-}
-
-// The ends of a section's next missed stretch, in labels that lead away from one of its defects.
-fn next_missed(labels: [Text]) -> List<F64>? {
-  label = try labels.first_where(it => not it.starts_with("✗"))
-  if label.ends_with(" up") { ends_in(label) } else { none }
-}
-
-// Moves a defect's ends out of the printed stretches around it, unless those overlap.
-fn kept_in_view(labels: [Text], at: Size) -> Text {
-  if not labels[at].starts_with("✗ DEFECT ") { return labels[at] }
-
-  lowest = next_missed(labels[at..]).map(ends => ends[0]) else 0.0
-  highest = next_missed(labels[..at].reversed()).map(ends => ends[1]) else F64.infinity()
-  if lowest > highest { return labels[at] }
-
-  "✗ DEFECT {place_text(ends_in(labels[at]).reversed().map(end => end.clamp(lowest, highest)))} ft up"
-}
-
-// Converts each distance in a label or in the last line. `top` is kept from a section's own label.
-fn converted(label: Str, edit top: F64) -> Text {
-  var words = label.words().map(word => "{word}")
-  for at in 1..words.size {
-    if words[at] != "m" { continue }
-
-    is_position = label.ends_with(" up")
-    if not is_position { top = to_tenth(feet(words[at - 1])) }
-    words[at - 1] = place_in_feet(words[at - 1], is_position and label.starts_with("NOT"), top)
-    words[at] = "ft"
-  }
-
-  // Totals that differ in metres have to differ in feet too, unless the first can't be any less.
-  if label.words().list()[..] is [seen, "m", "seen", "of", measured, ..]
-      and seen != measured
-      and words[0] == words[4]
-      and words[0] != "0" {
-    words[0] = place_text([to_tenth(feet(seen)) - 0.1])
-  }
-
-  words.join(" ")
-}
-
-// A line's drawing, label and text. The last line is all label.
-fn columns_of(line: Str) -> (Text, Text, Text) {
-  if line.contains(" seen of ") { return ("", line, "") }
-
-  var rest = line
-  while rest.strip_prefix("│  ") is some(inner) { rest = inner }
-  (drawn, labeled) = next_column(rest)
-  (label, text) = next_column(labeled)
-  (line.trim_suffix(rest) + drawn, label, text)
-}
-
-// The diagram in feet is the one in metres, line for line, with only its distances converted.
-fn expect_same_in_feet(in_metres: Str, in_feet: Str) {
-  var top = 0.0
-  var expected = in_metres.lines().map(line => columns_of(line))
-  labels = expected.map(columns => converted(columns.1, edit top))
-  for at in 0..labels.size { expected[at].1 = kept_in_view(labels, at) }
-
-  expect in_feet.lines().map(line => columns_of(line)) == expected
-}
-
-fn parts_named_in(text: Str) -> List<Int> {
-  text.split_in(ascii_set(" ,:")).filter_map(word => (try word.strip_prefix("p")).to_int())
-}
-
-fn joins_spelled_in(chain: Str) -> List<(Int, Int)> {
-  stops = parts_named_in(chain)
-  arrows = chain.words().filter(word => word == ">" or word == "<")
-  List.filled_by(arrows.size, at => if arrows[at] == ">" {
-    (stops[at], stops[at + 1])
-  } else {
-    (stops[at + 1], stops[at])
-  })
-}
 
 // The loop in the message has to be made of the house's joins. The message lists the line where
 // each was first typed, and is reported on the last of those. It may skip one part, but only once
@@ -244,14 +94,16 @@ fn expect_agreement(house: House, seed: u64) {
 
   expect_right_errors(house, page, [])
   in_metres = diagram.draw(accepted, :metres)
-  expect_same_in_feet(in_metres, diagram.draw(accepted, :feet))
+  expect rows_of(diagram.draw(accepted, :feet)) == feet.in_feet(rows_of(in_metres))
+
   drawings = in_metres.split_text("\n\n").map(it => "{it}").sorted()
   expect drawings.size == outlet_count
   for outlet, drawing in drawings {
     drawn = drawing.lines()
     totals = house.totals_below(outlet)
     expect drawn[0] == "▲ OUTLET p{outlet}{house.suffix(outlet)}"
-    expect facts_drawn(drawn[1..drawn.size - totals.size], outlet) == house.facts_below(outlet)
+    expect facts_drawn(rows_of(drawing)[1..drawn.size - totals.size], outlet)
+      == house.facts_below(outlet)
     expect drawn.last_items(totals.size).join("\n") == totals.join("\n")
   }
 }
