@@ -1,3 +1,4 @@
+import random
 import ./helpers { errors_in }
 
 const flue = "o pot\ns a b\nj a > b > pot\n"
@@ -85,6 +86,33 @@ test "a long flue whose every section is also joined to the outlet doesn't flood
   errors = errors_in(notes)
   expect errors.size == 999
   expect errors.sum(error => error.size) < 20 * notes.size
+}
+
+// How far up the list of parts a join may go. A short reach makes long flues.
+table Reach | parts: Int {
+  next      | 1
+  near      | 4
+  far       | 100
+  anywhere  | 1000
+}
+
+test "however the joins are tangled, the errors grow no faster than the notes" (
+  flue_reach: Reach,
+  extra_reach: Reach,
+  has_outlet: Bool,
+  seed: u64,
+) {
+  var rng = random.new(seed), notes = if has_outlet { "o p0\n" } else { "s p0\n" }
+  for part in 1..=1000 {
+    notes += "s p{part}\nj p{part} > p{rng.between(max(part - flue_reach.parts, 0), part - 1)}\n"
+  }
+
+  for part in 1..=1000 {
+    notes += "j p{part} > p{rng.between(max(part - extra_reach.parts, 0), part)}\nd p{part}: crack\n"
+  }
+
+  expect Survey.from_notes(notes) fails BadNotes { problems }
+    and problems.sum(problem => problem.message.size) < 10 * notes.size
 }
 
 // The camera missed 0-0.5, 1.2-3.7 and 4-4.5.
