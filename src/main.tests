@@ -1,4 +1,5 @@
-// These tests run the real main on a simulated machine.
+// Runs the real main on a simulated machine, to test its command line, streams and exit codes. The
+// tests of each rule for notes are with that rule's others, and use the two pub helpers here.
 import server/scenarios { CommandResult, run_command, start_command }
 
 const good_notes = "o pot\ns stack\nj stack > pot\nc stack\n"
@@ -148,40 +149,6 @@ test "an invisible character, a #2 and a byte order mark are all named" with sce
 test "notes that are all comments are refused at line 1" with scenarios {
   input = "# 14 Mill Lane\n\n# nothing typed yet\n"
   expect_refusal(input, ["1: the notes declare no outlet and no section"])
-}
-
-test "a numbered name that reads as a comment is refused, with both cures" with scenarios {
-  (input, number, line, word) = each(
-    ("o pot\ns flue flue#2\nj flue#2 > flue > pot\nc flue #2\n", 4, "c flue #2", "#2"),
-    ("o pot #1: clay\ns flue\nj flue > pot\nc flue\n", 1, "o pot #1: clay", "#1"),
-    ("o pot\ns flue\nj flue > pot #rear\nc flue\n", 3, "j flue > pot #rear", "#rear"),
-  )
-  error = "{number}: can't read \"{line}\": \"{word}\" isn't a name or a comment; "
-    + "close up the name, as in \"flue#2\", or put a space after the #"
-  expect_refusal(input, [error])
-}
-
-test "a # can start a comment, or be in a name, a comment or a defect" with scenarios {
-  input = """
-    #14 Mill Lane
-      ##c flue
-    o pot # see #1: clay
-    s flue flue#2 #
-    j flue#2 > flue > pot #\tchecked
-    c flue#2 # flue
-    d flue#2: brick #3 is loose
-
-    """
-  stdout = """
-    ▲ OUTLET pot
-    │
-    ░ flue    NOT INSPECTED
-    █ flue#2  inspected
-    █           ✗ DEFECT     brick #3 is loose
-    2 sections, 1 NOT INSPECTED, 1 defect recorded
-
-    """
-  expect_diagram(input, stdout)
 }
 
 test "a name with an invisible character is refused, with its code" with scenarios {

@@ -1,7 +1,7 @@
-import random { Rng }
+import random
 import tasks
-import ./helpers { chars_between, chars_in_plane, parse_errors }
-import ./typist
+import ./helpers { all_texts, chars_between, chars_in_plane, facts_read, facts_typed, parse_errors }
+import ./typist { any_line }
 import ./units { span_in_metres }
 
 fn joins_in(input: Str) -> Text {
@@ -120,22 +120,6 @@ test "a name can start with a digit of any script" {
   expect parse("s {name}").declarations.map(it => it.name.text) == [name]
 }
 
-test "a comment starts before the colon, and never cuts a defect short" {
-  expect parse("# d a: crack\n\n  \n") == Notes {}
-  expect parse("c a # not b: too tight").cams.map(it => it.section.text) == ["a"]
-  expect parse("d a: brick #3: gap > 5 mm").defects[0].description == "brick #3: gap > 5 mm"
-}
-
-test "a comment can start after any kind of space" {
-  space = each("\u{a0}", "\u{3000}")
-  expect parse("{space}# c b\nc a{space}# not b: too tight").cams.map(it => it.section.text)
-    == ["a"]
-}
-
-test "a # inside a name is part of the name" {
-  expect parse("c flue#2 # 3").cams.map(it => it.section.text) == ["flue#2"]
-}
-
 test "a file from another editor reads the same" {
   expect parse("\u{feff}s\ta:\tred\tbrick \r\n\u{a0}c a\r\n") == parse("s a: red brick\nc a")
 }
@@ -185,48 +169,6 @@ test "damaged notes are read or refused, and never hang" (changes: [(u8, u8)]) {
   input.extend("s c =4.5\nc c @0-1.2, ^0-0.8\nd c @1: nest\n")
   for (position, byte) in changes { input[Int(position) % input.size] = byte }
   _ = tasks.isolated(limits: tasks.Limits { cpu: :total(1s) }, () => parse_errors(input).size)
-}
-
-fn any_group(edit rng: Rng, max_size: Int) -> List<Int> {
-  List.filled_by(rng.between(1, max_size), _ => rng.below(12))
-}
-
-fn any_line(keyword: typist.Keyword, edit rng: Rng) -> typist.Line {
-  var line = typist.Line { keyword, groups: [any_group(edit rng, 3)] }
-  if keyword == :join {
-    for at in 0..rng.between(1, 4) {
-      line.arrows.push(if rng.chance(0.5) { :right } else { :left })
-      line.groups.push(any_group(edit rng, if line.groups[at].size > 1 { 1 } else { 3 }))
-    }
-  } else if keyword == :defect or (keyword != :cam and rng.chance(0.5)) {
-    line.text = rng.choice(["soot", "#3, P2: gap > 5 mm # wet", "É  <c p1>"]) else panic("texts")
-  }
-
-  line
-}
-
-// What the notes say, as sorted sentences.
-fn facts_read(notes: Notes) -> List<Text> {
-  facts = notes.declarations.map(
-    it => "{it.name.line}: {it.kind.name} {it.name.key} {it.description}"
-  )
-    + notes.joins.map(it => "{it.from.line}: {it.from.key} > {it.to.key}")
-    + notes.cams.map(it => "{it.section.line}: cam {it.section.key} ")
-    + notes.defects.map(it => "{it.section.line}: defect {it.section.key} {it.description}")
-  facts.sorted()
-}
-
-fn facts_typed(page: typist.Page) -> List<Text> {
-  var facts = List<Text>()
-  for number, line in page.lines {
-    facts += if line.keyword == :join {
-      line.joins().map(((from, to)) => "{number}: p{from} > p{to}")
-    } else {
-      line.parts().map(part => "{number}: {line.keyword.name} p{part} {line.text}")
-    }
-  }
-
-  facts.sorted()
 }
 
 test "notes read as they were meant, however they're typed" (
@@ -301,17 +243,6 @@ test "whatever spoils a line, its error has all of its names, and is safe to pri
   }
 }
 
-// Every text that's made of at most `count` of the pieces.
-fn all_texts(pieces: [Text], count: Int) -> List<Text> {
-  var texts: List<Text> = [""]
-  for _ in 0..count {
-    texts = texts.flat_map(text => pieces.map(piece => text + piece))
-    texts.push("")
-  }
-
-  texts
-}
-
 // The shapes of a number, with a 9 for each digit.
 const number_shapes: List<Text> = ["9", "99", "999"].flat_map(it => ["{it}", "{it}.9", "{it}.99"])
 
@@ -381,37 +312,6 @@ test "a colon gets the error about a point just when it's between a measure and 
         expect errors.any(it => it.ends_with("write a point, or put a space after the colon"))
           == is_slip
       }
-    }
-  }
-}
-
-test "only a # that stands alone can hide any of a line that has names" {
-  start = each("o a", "s a", "j a > b", "c a", "d a")
-  for rest in all_texts([" ", "\u{3000}", "#", "2", ":", ","], 5) {
-    notes = parse(start + rest) catch _ { continue }
-    words = unicode.words(start + rest)
-    meant = words[..words.find("#") else words.size].join(" ")
-    expect facts_read(notes).join(" ").count("2") >= meant.count("2")
-  }
-}
-
-const all_spaces: List<Char> = chars_in_plane(0)
-  .filter(char => char == '\t' or (char.is_space() and not char.is_unsafe_to_print()))
-
-test "a word that begins with # is a comment only before a space, or first on its line" (
-  next: Char,
-) {
-  start = each("o a", "s a", "j a > b", "c a", "d a")
-  if next.is_space() or next.is_unsafe_to_print() { return }
-
-  for space in all_spaces {
-    for word in ["#{next}", "##", "#:", "#, b", "#2 # why", "#2: crack"] {
-      [error] = parse_errors("{start}{space}{word}") else panic("one error")
-      expect error.contains("close up the name") and error.contains("put a space after the #")
-      if word.contains("\u{feff}") { continue }  // No comment may have a byte order mark.
-
-      expect parse("{word}\n{space}{space}{word}") == Notes {}
-      expect parse("c a{space}#{space}{word}\nc b{space}#\r\n") == parse("c a\nc b")
     }
   }
 }

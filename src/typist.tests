@@ -154,3 +154,22 @@ pub fn type_up(lines: [Line], edit rng: Rng) -> Page {
   text = marked.join(ending) + pick(edit rng, ["", ending])
   Page { text, lines: numbered }
 }
+
+fn any_group(edit rng: Rng, max_size: Int) -> List<Int> {
+  List.filled_by(rng.between(1, max_size), _ => rng.below(12))
+}
+
+// A good line of this kind, with no measures.
+pub fn any_line(keyword: Keyword, edit rng: Rng) -> Line {
+  var line = Line { keyword, groups: [any_group(edit rng, 3)] }
+  if keyword == :join {
+    for at in 0..rng.between(1, 4) {
+      line.arrows.push(if rng.chance(0.5) { :right } else { :left })
+      line.groups.push(any_group(edit rng, if line.groups[at].size > 1 { 1 } else { 3 }))
+    }
+  } else if keyword == :defect or (keyword != :cam and rng.chance(0.5)) {
+    line.text = rng.choice(["soot", "#3, P2: gap > 5 mm # wet", "É  <c p1>"]) else panic("texts")
+  }
+
+  line
+}
