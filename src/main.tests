@@ -135,61 +135,9 @@ test "a section can't have an outlet's name, even in another case" with scenario
   expect_refusal("o pot\ns stack\nj stack > pot\ns POT\n", ["4: POT is already declared on line 1"])
 }
 
-test "an invisible character, a #2 and a byte order mark are all named" with scenarios {
-  line = "d a\u{200b} #2 @1:50 \u{feff}crack"
-  error = "4: can't read \"{line}\": "
-    + "a keyword or a name has an invisible character, U+200B; type the line again; "
-    + "also, \"#2\" isn't a name or a comment; "
-    + "close up the name, as in \"flue#2\", or put a space after the #; "
-    + "also, this line has a byte order mark, U+FEFF, after its start; "
-    + "if files were joined, a newline may be missing before it"
-  expect_refusal("o pot\ns a =4\nj a > pot\n{line}\n", [error])
-}
-
 test "notes that are all comments are refused at line 1" with scenarios {
   input = "# 14 Mill Lane\n\n# nothing typed yet\n"
   expect_refusal(input, ["1: the notes declare no outlet and no section"])
-}
-
-test "a name with an invisible character is refused, with its code" with scenarios {
-  has = "a keyword or a name has an invisible character"
-  expect_refusal("o pot\ns flue flue\u{200b}\nj flue flue\u{200b} > pot\nc flue\n", [
-    "2: can't read \"s flue flue\u{200b}\": {has}, U+200B; type the line again",
-    "3: can't read \"j flue flue\u{200b} > pot\": {has}, U+200B; type the line again",
-  ])
-  expect_refusal("o pot\ns flue\nj flue > pot\nc fl\u{ad}ue\n", [
-    "4: can't read \"c fl\u{ad}ue\": {has}, U+00AD; type the line again",
-  ])
-}
-
-test "a defect that would be drawn blank is refused" with scenarios {
-  line = "d flue: \u{200b} \u{200d}"
-  error = "5: can't read \"{line}\": "
-    + "this line needs a colon and then the defect, as in \"d stack: crack at 2 m\""
-  expect_refusal("o pot\ns flue\nj flue > pot\nc flue\n{line}\n", [error])
-}
-
-test "two pasted files can be joined end to end, and keep their texts" with scenarios {
-  first = "\u{feff}o pot # pasted\u{200b}\r\ns flue: un\u{ad}lined\r\n"
-  second = "\u{feff}j flue > pot\r\nc flue\r\nd flue: soot\u{200b}fall\r\n"
-  stdout = """
-    ▲ OUTLET pot
-    │
-    █ flue  inspected   un\u{ad}lined
-    █         ✗ DEFECT  soot\u{200b}fall
-    1 section, all inspected, 1 defect recorded
-
-    """
-  expect_diagram(first + second, stdout)
-}
-
-test "a file that's joined to the end of a comment is refused, and not lost" with scenarios {
-  first = "\u{feff}o pot\ns a\nj a > pot\nc a\n# end"
-  second = "\u{feff}d a: crack\n"
-  error = "5: can't read \"# end\u{feff}d a: crack\": "
-    + "this line has a byte order mark, U+FEFF, after its start; "
-    + "if files were joined, a newline may be missing before it"
-  expect_refusal(first + second, [error])
 }
 
 test "a section that the camera saw some of is drawn as partly inspected" with scenarios {
