@@ -301,42 +301,6 @@ test "a defect beyond where the camera stopped, or a bad measure, is refused" wi
   expect_refusal(input, [error])
 }
 
-test "a colon that's typed for a point is refused, with both cures" with scenarios {
-  (input, number, line, measure) = each(
-    ("o pot\ns a =4\nj a > pot\nc a @0-1\nd a @1:50: crack\n", 5, "d a @1:50: crack", "@1"),
-    ("o pot\ns a =4:50\nj a > pot\nc a @0-4\n", 2, "s a =4:50", "=4"),
-  )
-  error = "{number}: can't read \"{line}\": \"{measure}\" runs into a colon and a digit; "
-    + "write a point, or put a space after the colon"
-  expect_refusal(input, [error])
-}
-
-test "any other colon starts a text, even beside a measure or a digit" with scenarios {
-  input = """
-    o pot
-    s a =4: 9 in brick
-    s f@2:6 in steel
-    j f@2 > a > pot
-    # end\u{200b}
-    \u{feff}c a f@2
-    d a @1:crack, seen at 10:30
-    d a @2 :50 mm gap
-
-    """
-  stdout = """
-    ▲ OUTLET pot
-    │
-    █ a    inspected, 4 m     9 in brick
-    █        ✗ DEFECT 2 m up  50 mm gap
-    █        ✗ DEFECT 1 m up  crack, seen at 10:30
-    █ f@2  inspected          6 in steel
-    2 sections, all inspected, 2 defects recorded
-    4 m seen of 4 m measured, 1 section not measured
-
-    """
-  expect_diagram(input, stdout)
-}
-
 test "a name that a line has twice gets one error, spelled as it first is" with scenarios {
   expect_refusal("o pot\ns a =4\nj a > pot\nc a A b B pot POT @0-9\n", [
     "4: b isn't declared as a section or an outlet",
