@@ -1,4 +1,6 @@
+import server/scenarios
 import ./helpers { chars_in_plane }
+import ./main { expect_diagram }
 
 fn diagram_of(notes: Str) -> Text { draw(Survey.from_notes(notes), :metres) }
 
@@ -51,6 +53,43 @@ test "the largest branch carries straight on, and the others step aside" {
     9 sections, 6 NOT INSPECTED, 1 defect recorded
 
     """
+}
+
+test "a junction's branches are drawn by size, however its joins were typed" with scenarios {
+  input = """
+    Outlet pot: clay
+    SECTION stack small twin big b1 b2 mid m1
+    join pot < stack < big twin mid small
+    j b2 b1 > big
+    j M1 > MID > stack
+    cam stack big b2 twin
+    defect B2: nest
+
+    """
+  stdout = """
+    ▲ OUTLET pot: clay
+    │
+    █ stack     inspected
+    ├──┐
+    │  █ twin   inspected
+    │
+    ├──┐
+    │  ░ small  NOT INSPECTED
+    │
+    ├──┐
+    │  ░ mid    NOT INSPECTED
+    │  ░ m1     NOT INSPECTED
+    │
+    █ big       inspected
+    ├──┐
+    │  █ b2     inspected
+    │  █          ✗ DEFECT     nest
+    │
+    ░ b1        NOT INSPECTED
+    8 sections, 4 NOT INSPECTED, 1 defect recorded
+
+    """
+  expect_diagram(input, stdout)
 }
 
 fn names_down(notes: Str) -> Text {
@@ -112,6 +151,33 @@ test "an outlet with no sections doesn't pass for a sound flue" {
     == "▲ OUTLET pot: capped\nNOT INSPECTED: no section is joined to this outlet\n"
 }
 
+test "a name is drawn as it was declared, and a repeated defect is drawn twice" with scenarios {
+  input = """
+    o spare: capped
+    o pot
+    s Maße 煙突
+    j 煙突 > MASSE > POT
+    c masse
+    d MASSE: crack
+    d maße: crack
+
+    """
+  stdout = """
+    ▲ OUTLET spare: capped
+    NOT INSPECTED: no section is joined to this outlet
+
+    ▲ OUTLET pot
+    │
+    █ Maße  inspected
+    █         ✗ DEFECT     crack
+    █         ✗ DEFECT     crack
+    ░ 煙突  NOT INSPECTED
+    2 sections, 1 NOT INSPECTED, 2 defects recorded
+
+    """
+  expect_diagram(input, stdout)
+}
+
 test "a length follows its label, and only an outlet with a length below it has a metres line" {
   notes = "o east west\ns a =999.99\ns b =0.51\ns c d\nj c > b > a > east\nj d > west\nc a c"
   expect diagram_of(notes) == """
@@ -129,6 +195,66 @@ test "a length follows its label, and only an outlet with a length below it has 
     1 section, 1 NOT INSPECTED, 0 defects recorded
 
     """
+}
+
+test "each outlet adds up its own sections and metres" with scenarios {
+  input = """
+    o north
+    o south
+    o shed
+    s a =3: clay
+    s b =2
+    s base =1.05: shared
+    s fire side f@2
+    j fire > base > a > north
+    j side > a
+    j base > b > south
+    j f@2 > shed
+    c a b ^0-2
+    c base @0.01-1
+    c fire f@2
+    d a b ^2: crack
+    d base @0.01: soot
+
+    """
+  stdout = """
+    ▲ OUTLET north
+    │
+    ▒ a        PARTLY INSPECTED, 3 m        clay
+    ▒            ✗ DEFECT 1 m up            crack
+    ░            NOT INSPECTED 0-1 m up
+    ├──┐
+    │  ░ side  NOT INSPECTED
+    │
+    ▒ base     PARTLY INSPECTED, 1.05 m     shared
+    ▒            ↑ SPLITS                   into a, b
+    ░            NOT INSPECTED 1-1.05 m up
+    ▒            ✗ DEFECT 0.01 m up         soot
+    ░            NOT INSPECTED 0-0.01 m up
+    █ fire     inspected
+    4 sections, 1 NOT INSPECTED, 2 PARTLY INSPECTED, 2 defects recorded
+    2.99 m seen of 4.05 m measured, 2 sections not measured
+
+    ▲ OUTLET south
+    │
+    █ b     inspected, 2 m
+    █         ✗ DEFECT 0 m up            crack
+    ▒ base  PARTLY INSPECTED, 1.05 m     shared
+    ▒         ↑ SPLITS                   into a, b
+    ░         NOT INSPECTED 1-1.05 m up
+    ▒         ✗ DEFECT 0.01 m up         soot
+    ░         NOT INSPECTED 0-0.01 m up
+    █ fire  inspected
+    3 sections, 1 PARTLY INSPECTED, 2 defects recorded
+    2.99 m seen of 3.05 m measured, 1 section not measured
+
+    ▲ OUTLET shed
+    │
+    █ f@2  inspected
+    1 section, all inspected, 0 defects recorded
+
+    """
+  expect_diagram(input, stdout)
 }
 
 test "defects with no position come first, and the rest go down by upper end and then lower end" {

@@ -41,6 +41,16 @@ test "joins chain, branch and point either way" {
   expect joins_in("j a>c<b") == "a>c b>c"
 }
 
+test "a join needs names on both sides of each arrow, and just one on one side" {
+  line = each("j a", "j a b", "j a >", "j > a", "j a >> b", "j")
+  expect parse_errors(line)
+    == ["1: can't read \"{line}\": a join needs > or < between names, as in \"j hearth > stack\""]
+  expect parse_errors("j a b > c d") == [
+    `1: can't read "j a b > c d": an arrow has several names on both sides; `
+      + "declare the place where they meet as a section",
+  ]
+}
+
 test "a name's key ignores case and how an accent was typed" {
   [first, second] = parse("c CAF\u{c9} cafe\u{301}").cams else panic("two names")
   expect first.section.key == second.section.key and first.section.text == "CAF\u{c9}"
@@ -75,16 +85,6 @@ test "the error for a line that can't be read names the line's sections" {
   line = each("c bend: too tight", "j bend > pot: 45 degrees", "s bend > pot", "j bend -> pot")
   [error] = parse_errors(line) else panic("one error")
   expect error.contains("bend")
-}
-
-test "a join needs names on both sides of each arrow, and just one on one side" {
-  line = each("j a", "j a b", "j a >", "j > a", "j a >> b", "j")
-  expect parse_errors(line)
-    == ["1: can't read \"{line}\": a join needs > or < between names, as in \"j hearth > stack\""]
-  expect parse_errors("j a b > c d") == [
-    `1: can't read "j a b > c d": an arrow has several names on both sides; `
-      + "declare the place where they meet as a section",
-  ]
 }
 
 test "bytes that aren't printable text are refused, even in a comment" {

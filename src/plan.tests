@@ -1,4 +1,6 @@
+import server/scenarios
 import ./helpers { errors_in }
+import ./main { expect_refusal }
 import ./notation
 
 fn plan_of(input: Str) -> Plan { resolve(notation.parse(input)) }
@@ -19,6 +21,10 @@ test "a repeated join is one join, but its reverse is another" {
 test "a name is declared only once" {
   expect errors_in("s a\no A\ns b b")
     == ["2: A is already declared on line 1", "3: b is already declared on line 3"]
+}
+
+test "a section can't have an outlet's name, even in another case" with scenarios {
+  expect_refusal("o pot\ns stack\nj stack > pot\ns POT\n", ["4: POT is already declared on line 1"])
 }
 
 test "an undeclared name is reported once on each line that has it" {
@@ -73,4 +79,12 @@ test "an error spells a name as its line first has it, whichever way the arrows 
     ),
   )
   expect errors_in("o pot\ns a\n{line}") == ["3: {error}"]
+}
+
+test "a name that a line has twice gets one error, spelled as it first is" with scenarios {
+  expect_refusal("o pot\ns a =4\nj a > pot\nc a A b B pot POT @0-9\n", [
+    "4: b isn't declared as a section or an outlet",
+    "4: pot is an outlet, and a cam line can only name sections",
+    "4: @0-9 doesn't fit, since a is only 4 m long",
+  ])
 }

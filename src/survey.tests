@@ -1,5 +1,7 @@
 import random
+import server/scenarios
 import ./helpers { errors_in }
+import ./main { expect_refusal }
 
 const flue = "o pot\ns a b\nj a > b > pot\n"
 
@@ -29,6 +31,11 @@ test "a run that's cut off gets one error, at the section where it stops" {
   ]
 }
 
+test "a junction that's cut off is refused, beside a flue that's in order" with scenarios {
+  input = "o pot\ns stack\nj stack > pot\ns range stove\ns gather\nj range stove > gather\n"
+  expect_refusal(input, ["5: range, stove, gather lead to no outlet: no join leads on from gather"])
+}
+
 test "a section whose arrow points the wrong way leads nowhere" {
   expect errors_in(flue + "s c\nj a > c") == ["4: c leads to no outlet: no join leads on from c"]
 }
@@ -39,6 +46,11 @@ test "a section may lead to two outlets, and an outlet may have no sections" {
 
 test "notes with nothing in them are refused" {
   expect errors_in(each("", "# to do\n")) == ["1: the notes declare no outlet and no section"]
+}
+
+test "notes that are all comments are refused at line 1" with scenarios {
+  input = "# 14 Mill Lane\n\n# nothing typed yet\n"
+  expect_refusal(input, ["1: the notes declare no outlet and no section"])
 }
 
 test "a loop is reported on the line that completes it, with its sections and their lines" {
@@ -54,6 +66,19 @@ test "the smallest loops have one section and two" {
 test "a flue that splits and comes together again is a loop, even at its outlet" {
   expect errors_in(flue + "s c\nj a > c > pot")
     == ["5: the joins on lines 3, 5 form a loop: c > pot < b < a > c"]
+}
+
+test "a flue that splits and comes together below its outlet is refused" with scenarios {
+  input = """
+    o pot
+    s hearth left right stack
+    j hearth > left > stack > pot
+    j hearth > right
+    j right > stack
+
+    """
+  error = "5: the joins on lines 3, 4, 5 form a loop: right > stack < left < hearth > right"
+  expect_refusal(input, [error])
 }
 
 test "two routes that share their top aren't a loop" {
@@ -134,6 +159,29 @@ test "a defect that the camera didn't wholly see gets the lowest missed stretch 
   )
   expect errors_in(rise + "d rise {measure}: crack")
     == ["6: rise has a defect {place}, but the camera missed {missed} m up"]
+}
+
+test "a defect beyond where the camera stopped, or a bad measure, is refused" with scenarios {
+  (input, error) = each(
+    (
+      "o pot\ns rise =4.5\nj rise > pot\nd rise @1-4: crack\nc rise @0-1.2 ^0-0.8\n",
+      "4: rise has a defect 1-4 m up, but the camera missed 1.2-3.7 m up",
+    ),
+    (
+      "o pot\ns rise =4.5\nj rise > pot\nc rise @0-3.8\nd rise: crack at 4.2 m\n",
+      "5: rise has a defect with no position, but the camera missed 3.8-4.5 m up",
+    ),
+    (
+      "o pot\ns rise =4.5\ns bend\nj bend > rise > pot\nc rise ^0-4.51\nc bend\n",
+      "5: ^0-4.51 doesn't fit, since rise is only 4.5 m long",
+    ),
+    (
+      "o pot\ns rise =4.5\nj rise > pot\nc rise\nd rise @1,5: crack\n",
+      `5: can't read "d rise @1,5: crack": "5" comes after a measure; `
+        + "put the names first, and write a number as 1.5",
+    ),
+  )
+  expect_refusal(input, [error])
 }
 
 test "a position doesn't get a defect into a section that the camera never entered" {
