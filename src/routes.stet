@@ -67,8 +67,6 @@ fn find_vented(draft: Plan) -> List<Bool> {
   var pending = draft.outlets()
   prove every at, part in draft.parts {
     if part.kind == :outlet { pending.has(at) }
-  } by {
-    prove range_list(0, draft.parts.size)[at] == at
   }
 
   while pending.pop() is some(part) {

@@ -66,10 +66,6 @@ proof fn seen_span_is_drawn_in_view(span: Span, pooled: Coverage, unit: Unit) {
   require pooled.has_seen_all(span)
   claim is_drawn_in_view(span, pooled, unit)
 
-  prove span.high <= pooled.length by {
-    prove pooled.has_seen(span.high - 1) or pooled.has_seen(span.high)
-  }
-
   prove every stretch in pooled.missed { stretch.high <= span.low or span.high <= stretch.low } by {
     prove not pooled.has_seen(max(stretch.low, span.low)) or stretch.high <= span.low
   }
