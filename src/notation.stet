@@ -257,7 +257,7 @@ fn names_and_measures(text: Str, line: Int, keyword: Keyword) -> (List<Name>, Li
 
   var words = listed_words(text)
   name_count = words.find_where(word => is_measure(word)) else words.size
-  var names = parse_names(words[..name_count], line)
+  var names = words[..name_count].map(word => parse_name(word, line))
   if keyword is :cam | :defect { spell_as_first(edit names) }
 
   if words[name_count..].first_where(word => not is_measure(word)) is some(word) {
@@ -348,15 +348,13 @@ fn bad_numbers(word: Str) -> BadLine {
   }
 }
 
-fn parse_names(words: [Str], line: Int) -> List<Name> {
-  words.map(word => {
-    if not (word.chars.first() is some(char) and can_start_name(char)) {
-      fail BadLine { message: "\"{word}\" isn't a name; a name starts with a letter or a digit" }
-    }
+fn parse_name(word: Str, line: Int) -> Name {
+  if not (word.chars.first() is some(char) and can_start_name(char)) {
+    fail BadLine { message: "\"{word}\" isn't a name; a name starts with a letter or a digit" }
+  }
 
-    // allow(slow-guard): checking that it's VisibleText takes one more pass over the name.
-    Name { text: word, key: unicode.name_key(word), line }
-  })
+  // allow(slow-guard): checking that it's VisibleText takes one more pass over the name.
+  Name { text: word, key: unicode.name_key(word), line }
 }
 
 // Takes all of one line's names, in the order in which they were typed, and gives each the first
@@ -374,14 +372,15 @@ fn can_start_name(char: Char) -> Bool { unicode.is_letter(char) or unicode.is_di
 // Reads a chain such as "kitchen parlour > stack > north", whose arrows follow the smoke.
 fn parse_joins(text: Str, line: Int) -> List<JoinNote> {
   directions = text.bytes.filter(byte => arrows.has(byte))
-  var names = List<Name>(), starts: List<Size> = [0]
-  for group in text.split_in(arrows) {
-    names += parse_names(listed_words(group), line)
-    starts.push(names.size)
-  }
+  var names = List<Name>()
+  bounds = text.split_in(arrows).map(group => {
+    start = names.size
+    for word in listed_words(group) { names.push(parse_name(word, line)) }
+    (start, names.size)
+  })
 
   spell_as_first(edit names)
-  groups = List.filled_by(starts.size - 1, at => names[starts[at]..starts[at + 1]])
+  groups = bounds.map(((start, end)) => names[start..end])
   if directions.is_empty() or groups.any(group => group.is_empty()) {
     fail BadLine { message: "a join needs > or < between names, as in \"j hearth > stack\"" }
   }
